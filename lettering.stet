@@ -1,0 +1,3 @@
+// Builds large terminal banners from fonts of multiline letters.
+
+pub module
