@@ -1,3 +1,11 @@
 // Builds large terminal banners from fonts of multiline letters.
 
 pub module
+
+import ./src/rules
+
+pub type Stroke = rules.Stroke
+pub type Rule = rules.Rule
+
+// The rules that most line-art fonts are drawn for.
+pub const classic_rules: List<Rule> = rules.classic
