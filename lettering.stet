@@ -2,8 +2,13 @@
 
 pub module
 
+import ./src/font
 import ./src/rules
 
+pub type Font = font.Font
+pub type Ascent = font.Ascent
+pub type BadLetter = font.BadLetter
+pub type LetterProblem = font.LetterProblem
 pub type Stroke = rules.Stroke
 pub type Rule = rules.Rule
 

@@ -1,0 +1,126 @@
+// A font: its letters, where its baseline is, and the rules by which its letters merge.
+import unicode
+import ./glyph { Glyph, Ink }
+import ./rules { Rule, Stroke }
+
+// The rows from a font's top down to the one that its letters stand on, including that one.
+pub type Ascent = Size where it >= 1
+
+pub type Font {
+  pub readonly name: Text,
+  pub readonly ascent: Ascent,
+  // The rows below the baseline, for the tails of letters such as g.
+  pub readonly descent: Size,
+  pub rules: List<Rule>,
+  protected_blank: Char,
+  // The keys are in normal form C, so both ways to spell an accented letter find it.
+  glyphs: Map<Text, Glyph>,
+  substitute: Glyph,
+}
+
+// Says why a letter was refused.
+pub data BadLetter { letter: Text, problem: LetterProblem }
+
+pub type LetterProblem =
+  | not_one_letter
+  // Holds the font's height.
+  | wrong_height(Int)
+  | no_columns
+  // A character that isn't one column wide, or isn't safe to print.
+  | bad_character(Char)
+
+BadLetter is Shown {
+  fn text(self) -> Text {
+    reason = match @problem {
+      :not_one_letter => "its name must be a single character"
+      :wrong_height(height) => "it must have {height.with_noun("row", "rows")}"
+      :no_columns => "its rows are empty"
+      :bad_character(char) => "U+{Int(char).hex(4)} isn't a visible character of one column"
+    }
+
+    "can't add the letter \"{@letter}\": {reason}"
+  }
+}
+
+// Returns a font whose only letter is a space of one column. Every letter has `ascent + descent`
+// rows, in which `protected_blank` marks a blank that neighbors must keep out of. If that's a
+// space, letters keep their whole width, as a clock's digits should.
+pub fn Font.new(
+  name: Str,
+  ascent: Ascent,
+  descent: Size = 0,
+  rules: [Rule] = [],
+  protected_blank: Char = '$',
+) -> Font {
+  Font {
+    name,
+    ascent,
+    descent,
+    rules,
+    protected_blank,
+    glyphs: Map.of_pairs([(" ", column_of(:protected, ascent, descent))]),
+    substitute: column_of(:stroke('?'), ascent, descent).apart(),
+  }
+}
+
+// Returns a glyph of one column, from a font's top to its baseline.
+fn column_of(ink: Ink, ascent: Ascent, descent: Size) -> Glyph {
+  rows = List.filled_by(ascent + descent, y => List.filled(if y < ascent { 1 } else { 0 }, ink))
+  Glyph.from_rows(rows) else panic("the ink isn't a plain blank")
+}
+
+pub fn Font.height(self) -> Int { @ascent + @descent }
+
+// Adds a letter, or replaces it. Its rows go top first, and short ones are padded with spaces. If
+// they have no strokes, the letter is a gap as wide as they are. The letter U+FFFD, or failing that
+// "?", also stands in for the letters that the font lacks.
+pub fn Font.add(edit self, letter: Str, rows: [Str]) fails BadLetter {
+  claim if fails { identical(self, old self) }
+
+  if unicode.grapheme_count(letter) != 1 { fail BadLetter { letter, problem: :not_one_letter } }
+  if rows.size != @height() { fail BadLetter { letter, problem: :wrong_height(@height()) } }
+  glyph = read_glyph(rows, @protected_blank) catch problem { fail BadLetter { letter, problem } }
+  @glyphs[unicode.nfc(letter)] = glyph
+  if letter is "\u{fffd}" | "?" { @substitute = @choose_substitute().apart() }
+}
+
+fn read_glyph(rows: [Str], protected_blank: Char) -> Glyph fails LetterProblem {
+  width = rows.map(row => row.char_count()).max() else 0
+  drawn = rows.map(row => row.pad_end(width).char_list().map(c => read_ink(c, protected_blank)))
+  if Glyph.from_rows(drawn) is some(glyph) and glyph.has_strokes() { return glyph }
+  Glyph.from_rows(drawn.map(row => row.map(_ => Ink.protected))) else fail :no_columns
+}
+
+fn read_ink(char: Char, protected_blank: Char) -> Ink fails LetterProblem {
+  if char == protected_blank { return :protected }
+  if char == ' ' { return :blank }
+  :stroke(Stroke.of(char) else fail :bad_character(char))
+}
+
+fn Font.choose_substitute(self) -> Glyph {
+  for letter in ["\u{fffd}", "?"] {
+    if @glyphs.get(letter) is some(glyph) and glyph.has_strokes() { return glyph }
+  }
+
+  column_of(:stroke('?'), @ascent, @descent)
+}
+
+// Says whether the font can draw this letter without a substitute.
+pub fn Font.has(self, letter: Str) -> Bool { glyph_for(self, letter) is not none }
+
+// Returns the font's own glyph for a letter. Any white space that it lacks, such as a tab, is
+// drawn as its space.
+pub fn glyph_for(font: Font, letter: Str) -> read Glyph? {
+  from font
+
+  if font.glyphs.get(letter) is some(glyph) { return glyph }
+  if font.glyphs.get(unicode.nfc(letter)) is some(glyph) { return glyph }
+  if is_white_space(letter) { font.glyphs.get(" ") } else { none }
+}
+
+pub fn is_white_space(letter: Str) -> Bool {
+  not letter.is_empty() and unicode.trim_where(letter, char => char.is_space()).is_empty()
+}
+
+// Returns the glyph that stands in for a letter that the font lacks.
+pub fn substitute_in(font: Font) -> read Glyph { font.substitute }
