@@ -1,10 +1,8 @@
 // Sets letters on one line, sliding each as close as it may come to those before it.
 import ./font { Font }
 import ./glyph { Glyph, Ink, Strip }
+import ./letter { Letter }
 import ./rules { Stroke }
-
-// One letter of the text. `span` is the position of the span that it came from.
-pub data Letter { glyph: read Glyph, font: read Font, span: Size }
 
 // What a line has in one place. Each Size is the position of a letter in the line.
 pub type Mark = blank | protected(Size) | stroke(Size, Stroke) | merged(Merge)

@@ -1,4 +1,4 @@
-import ./font { glyph_for }
+import ./letter { letters_of }
 import ./rules { Rule }
 
 // Makes a font from each letter's rows, which are separated by commas.
@@ -6,16 +6,6 @@ fn font_of(ascent: font.Ascent, descent: Size, rules: [Rule], drawings: [(Str, S
   var font = Font.new("test", ascent, descent, rules)
   for (letter, rows) in drawings { font.add(letter, rows.split(',').list()) }
   font
-}
-
-fn letter_in(font: Font, letter: Str) -> Letter {
-  Letter { glyph: glyph_for(font, letter) else panic("no such letter"), font, span: 0 }
-}
-
-fn letters_in(font: Font, text: Str) -> List<Letter> {
-  from font
-
-  List.filled_by(text.size, at => letter_in(font, text[at..at + 1]))
 }
 
 // Shows a line's rows with commas between them, and its protected blanks as $.
@@ -50,7 +40,7 @@ fn sample_font(rules: [Rule]) -> Font {
 
 fn drawn(rules: [Rule], text: Str) -> Text {
   font = sample_font(rules)
-  Line.fill(letters_in(font, text), 80).picture()
+  Line.fill(letters_of(text, font, 0), 80).picture()
 }
 
 test drawn {
@@ -81,26 +71,29 @@ test drawn {
 
 test "a merged cell takes no third stroke" {
   font = font_of(2, 0, [:equal], [("a", "--+,"), ("b", " +,b b"), ("c", "+cc,")])
-  expect Line.fill(letters_in(font, "abc"), 80).picture() == "--++cc, b b"
+  expect Line.fill(letters_of("abc", font, 0), 80).picture() == "--++cc, b b"
 }
 
 test "a merged cell belongs to the letter whose stroke shows, or else to the later one" {
   (left, right, owner) = each(("a|", "_b", 0), ("a_", "|b", 1), ("a|", "|b", 1), ("a>", "<b", 1))
   font = font_of(1, 0, rules.classic, [("a", left), ("b", right)])
-  expect Line.fill(letters_in(font, "ab"), 80).rows[0][1] is :merged(merge) and merge.owner == owner
+  expect Line.fill(letters_of("ab", font, 0), 80).rows[0][1] is :merged(merge)
+    and merge.owner == owner
 }
 
 test "fonts share a baseline, in any order" {
   tall = font_of(3, 0, [], [("I", "I,I,I")])
   deep = font_of(1, 2, [], [("j", "j,j,/")])
-  expect Line.fill([letter_in(tall, "I"), letter_in(deep, "j")], 9).picture() == "I,I,Ij, j, /"
-  expect Line.fill([letter_in(deep, "j"), letter_in(tall, "I")], 9).picture() == " I, I,jI,j,/"
+  expect Line.fill(letters_of("I", tall, 0) + letters_of("j", deep, 0), 9).picture()
+    == "I,I,Ij, j, /"
+  expect Line.fill(letters_of("j", deep, 0) + letters_of("I", tall, 0), 9).picture()
+    == " I, I,jI,j,/"
 }
 
 test "tall letters don't reach over a low font's space" {
   tall = sample_font([:equal])
   low = font_of(1, 0, [], [])
-  letters = [letter_in(tall, "T"), letter_in(low, " "), letter_in(tall, "T")]
+  letters = letters_of("T", tall, 0) + letters_of(" ", low, 0) + letters_of("T", tall, 0)
   expect Line.fill(letters, 80).picture() == "--- ---, | $ |"
 }
 
@@ -113,12 +106,12 @@ test "strokes of two fonts merge only if both fonts' rules agree" {
   )
 
   second = sample_font(rules)
-  expect Line.fill([letter_in(first, "H"), letter_in(second, "H")], 80).picture() == expected
-  expect Line.fill([letter_in(second, "H"), letter_in(first, "H")], 80).picture() == expected
+  expect Line.fill(letters_of("H", first, 0) + letters_of("H", second, 0), 80).picture() == expected
+  expect Line.fill(letters_of("H", second, 0) + letters_of("H", first, 0), 80).picture() == expected
 }
 
 test "a line stops at the first letter that doesn't fit" {
   font = sample_font([:equal])
   (width, count) = each((0, 0), (2, 0), (3, 1), (4, 1), (5, 2), (6, 3))
-  expect Line.fill(letters_in(font, "HHl"), width).letter_count() == count
+  expect Line.fill(letters_of("HHl", font, 0), width).letter_count() == count
 }

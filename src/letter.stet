@@ -1,0 +1,45 @@
+// Finds the glyph for each letter of a text.
+import unicode
+import ./font { Font, glyph_for, is_white_space, substitute_in }
+import ./glyph { Glyph }
+
+// A line may wrap at a `space`. A `missing` letter has its font's substitute as its glyph.
+pub type Kind = ordinary | missing | space | line_break
+
+// One letter of the text. `span` is the position of the span that it came from.
+pub data Letter { text: Str, kind: Kind, glyph: read Glyph, font: read Font, span: Size }
+
+// A letter that was drawn with a substitute, and the name of the font that lacks it.
+pub data Missing { letter: Text, font: Text }
+
+// Returns the text's letters as a person sees them, so an accent or a joined emoji isn't split.
+pub fn letters_of(text: Str, font: Font, span: Size) -> List<Letter> {
+  unicode.graphemes(text).list().map(grapheme => Letter.new(grapheme, font, span))
+}
+
+fn Letter.new(text: Str, font: Font, span: Size) -> Letter {
+  glyph = glyph_for(font, text)
+    else return Letter { text, kind: :missing, glyph: substitute_in(font), font, span }
+
+  Letter { text, kind: kind_of(text), glyph, font, span }
+}
+
+fn kind_of(text: Str) -> Kind {
+  match text {
+    "\n" | "\r\n" => :line_break
+    "\u{a0}" | "\u{2007}" | "\u{202f}" => :ordinary  // These are the no-break spaces.
+    else => if is_white_space(text) { :space } else { :ordinary }
+  }
+}
+
+// Lists each missing letter once for each font that lacks it, in the text's order.
+pub fn missing_among(letters: [Letter]) -> List<Missing> {
+  var missing = Set<Missing>()
+  for letter in letters {
+    if letter.kind is :missing {
+      missing.add(Missing { letter: letter.text, font: letter.font.name })
+    }
+  }
+
+  missing.keys()
+}

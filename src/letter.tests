@@ -1,0 +1,27 @@
+fn kinds(text: Str) -> Text {
+  var font = Font.new("small", 1)
+  font.add("a", ["A"])
+  letters_of(text, font, 0).map(letter => letter.kind.name).join(" ")
+}
+
+test kinds {
+  ""               => ""
+  "ab"             => "ordinary missing"
+  " \t\u{3000}\r"  => "space space space space"
+  "\u{a0}\u{202f}" => "ordinary ordinary"
+  "\n\r\n"         => "line_break line_break"
+  "a\u{301}"       => "missing"
+  " \u{301}"       => "missing"
+  "\u{1b}"         => "missing"
+  "👩‍👩‍👧"             => "missing"
+}
+
+test "a missing letter is listed once for each font" {
+  big = Font.new("big", 3)
+  small = Font.new("small", 1)
+  expect missing_among(letters_of("yx y", big, 0) + letters_of("x", small, 1)) == [
+    Missing { letter: "y", font: "big" },
+    Missing { letter: "x", font: "big" },
+    Missing { letter: "x", font: "small" },
+  ]
+}
