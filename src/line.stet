@@ -22,6 +22,13 @@ pub type Line {
   pub readonly width: Size = 0,
 }
 
+// Returns a line with no letters, as high as the font.
+pub fn Line.empty(font: Font) -> Line {
+  var line = Line { letters: [] }
+  line.make_room(font)
+  line
+}
+
 // Returns a line of as many of the first letters as fit in the width.
 pub fn Line.fill(letters: [Letter], max_width: Size) -> Line {
   var line = Line { letters }

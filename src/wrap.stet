@@ -1,0 +1,56 @@
+// Breaks a text into lines that fit a width.
+import ./letter { Letter }
+import ./line { Line }
+
+// Where a line may wrap. With `anywhere`, a word is split only if it's too wide for a whole line.
+pub type Wrap = between_words | anywhere | nowhere
+
+// Returns the text's lines, or none if some part that can't be split is too wide.
+pub fn lines_of(letters: [Letter], max_width: Size, wrap: Wrap) -> List<Line>? {
+  var lines = List<Line>(), start = 0
+  while start < letters.size {
+    rest = letters[start..]
+    size = rest.find_where(letter => letter.kind is :line_break) else rest.size
+    if size == 0 { lines.push(Line.empty(rest[0].font)) }
+    lines.append(try paragraph_lines(rest[..size], max_width, wrap))
+    start += size + 1
+  }
+
+  lines
+}
+
+// Returns the lines of a text that has no line breaks of its own.
+fn paragraph_lines(letters: [Letter], max_width: Size, wrap: Wrap) -> List<Line>? {
+  var lines = List<Line>(), start = 0
+  while start < letters.size {
+    line = try first_line(letters[start..], max_width, wrap)
+    start += line.letter_count()
+    lines.push(line)
+
+    // The break takes the place of these spaces.
+    while start < letters.size and letters[start].kind is :space { start += 1 }
+  }
+
+  lines
+}
+
+// Returns the longest line that fits and that ends where it may.
+fn first_line(letters: [Letter], max_width: Size, wrap: Wrap) -> Line? {
+  line = Line.fill(letters, max_width)
+  count = line.letter_count()
+  if count == letters.size { return line }
+  if wrap is :nowhere { return none }
+  if last_word_end(letters, count) is some(end) { return Line.fill(letters[..end], max_width) }
+  if wrap is :anywhere and count > 0 { line } else { none }
+}
+
+// Returns the last position, up to `limit`, where a space follows a word.
+fn last_word_end(letters: [Letter], limit: Size) -> Size? {
+  require limit < letters.size
+
+  for end in reverse 1..limit + 1 {
+    if letters[end].kind is :space and letters[end - 1].kind is not :space { return end }
+  }
+
+  none
+}

@@ -1,0 +1,51 @@
+import ./font { Font }
+import ./letter { letters_of }
+
+// Returns the text of each line in brackets. Letters and spaces are one column wide, except for W,
+// which is three, and merges with another W.
+fn wrapped(text: Str, max_width: Size, wrap: Wrap) -> Text {
+  var font = Font.new("test", 1, rules: [:equal])
+  font.add("W", ["|_|"])
+  lines = lines_of(letters_of(text, font, 0), max_width, wrap) else return "too wide"
+  lines
+    .map(line => {
+      "[{line.letters[..line.letter_count()].map(letter => letter.text).join("")}]"
+    })
+    .join("")
+}
+
+test wrapped {
+  "", 0, :between_words               => ""
+  "ab cd ef", 8, :between_words       => "[ab cd ef]"
+  "ab cd ef", 7, :between_words       => "[ab cd][ef]"
+  "ab cd ef", 5, :between_words       => "[ab cd][ef]"
+  "ab cd ef", 4, :between_words       => "[ab][cd][ef]"
+  "ab cd ef", 1, :between_words       => "too wide"
+  "WW WW", 5, :between_words          => "[WW][WW]"
+  "a b\u{a0}c", 4, :between_words     => "[a][b\u{a0}c]"
+
+  // Only the spaces at which a line wraps are dropped.
+  " a  b ", 6, :between_words         => "[ a  b ]"
+  " a  b ", 5, :between_words         => "[ a  b]"
+  " a    b ", 3, :between_words       => "[ a][b ]"
+  " ab", 2, :between_words            => "too wide"
+
+  "a\n\n b\r\nc\n", 9, :between_words => "[a][][ b][c]"
+  "ab \ncd", 2, :between_words        => "[ab][cd]"
+  "\n", 0, :between_words             => "[]"
+
+  "ab cd", 5, :nowhere                => "[ab cd]"
+  "ab cd", 4, :nowhere                => "too wide"
+  "ab\ncd", 2, :nowhere               => "[ab][cd]"
+
+  "a bcdef g", 3, :anywhere           => "[a][bcd][ef][g]"
+  "a bcd", 3, :anywhere               => "[a][bcd]"
+  "aW", 2, :anywhere                  => "too wide"
+  "a", 0, :anywhere                   => "too wide"
+}
+
+test "an empty line is as high as its font" {
+  font = Font.new("test", 3, descent: 1)
+  lines = try lines_of(letters_of("\n", font, 0), 0, :nowhere)
+  expect lines.map(line => line.rows.size) == [4]
+}
