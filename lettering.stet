@@ -1,9 +1,16 @@
 // Builds large terminal banners from fonts of multiline letters.
+//
+// Make a Font, add its letters, and pass it to `render` with spans of styled text. The letters
+// slide together as far as the font's rules allow, and come back as rows of characters in their
+// styles.
 
 pub module
 
+import ./src/banner
 import ./src/font
+import ./src/letter { Letter, letters_of, missing_among }
 import ./src/rules
+import ./src/wrap
 
 pub type Font = font.Font
 pub type Ascent = font.Ascent
@@ -11,6 +18,75 @@ pub type BadLetter = font.BadLetter
 pub type LetterProblem = font.LetterProblem
 pub type Stroke = rules.Stroke
 pub type Rule = rules.Rule
+pub type Wrap = wrap.Wrap
+pub type Banner<Style: Owned> = banner.Banner<Style>
+pub type Cell<Style: Owned> = banner.Cell<Style>
+pub type Run<Style: Owned> = banner.Run<Style>
+pub type Missing = letter.Missing
 
 // The rules that most line-art fonts are drawn for.
 pub const classic_rules: List<Rule> = rules.classic
+
+// A piece of text in one style, which can be of any type, or `()` for none. If the span has fonts
+// of its own, they take the place of the banner's.
+pub data Span<Style: Owned> { text: Str, style: Style, fonts: [Font] = [] }
+
+// The room that a banner has, in columns and rows, and how to use it.
+pub data Layout { width: Size, height: Size? = none, wrap: Wrap = :between_words }
+
+// Says why there's no banner. If several fonts were tried, it's about the last.
+pub type NoFit =
+  | no_font
+  | too_wide
+  // Holds the number of rows that the text needs.
+  | too_tall(Int)
+
+NoFit is Shown {
+  fn text(self) -> Text {
+    match self {
+      :no_font => "there's no font to draw the text in"
+      :too_wide => "no font fits: the text is too wide"
+      :too_tall(rows) => "no font fits: the text needs {rows.with_noun("row", "rows")}"
+    }
+  }
+}
+
+// Draws the spans in the first of the fonts that fits. Spans with fonts of their own step through
+// those at the same time, and one that runs out stays with its last.
+pub fn render<Style: Owned + Copy>(
+  spans: [Span<Style>],
+  fonts: [Font],
+  layout: Layout,
+) -> Banner<Style> fails NoFit {
+  if spans.any(span => span.preferred(fonts).is_empty()) { fail :no_font }
+  last_choice = spans.map(span => span.preferred(fonts).size - 1).max() else 0
+  for choice in 0..last_choice {
+    return render_choice(spans, fonts, choice, layout) catch _ { continue }
+  }
+
+  render_choice(spans, fonts, last_choice, layout)
+}
+
+fn Span.preferred(self, fonts: [Font]) -> [Font] {
+  if @fonts.is_empty() { fonts } else { @fonts }
+}
+
+fn render_choice<Style: Owned + Copy>(
+  spans: [Span<Style>],
+  fonts: [Font],
+  choice: Size,
+  layout: Layout,
+) -> Banner<Style> fails NoFit {
+  var letters = List<Letter>()
+  for at, span in spans {
+    preferred = span.preferred(fonts)
+    letters.append(letters_of(span.text, preferred[min(choice, preferred.size - 1)], at))
+  }
+
+  lines = wrap.lines_of(letters, layout.width, layout.wrap) else fail :too_wide
+  height = lines.sum(line => line.rows.size)
+  if layout.height is some(max_height) and height > max_height { fail :too_tall(height) }
+
+  rows = banner.paint(lines, spans.map(span => span.style))
+  Banner { rows, choice, missing: missing_among(letters) }
+}

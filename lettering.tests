@@ -1,0 +1,106 @@
+fn big() -> Font {
+  var font = Font.new("big", 3, descent: 1, rules: classic_rules)
+  font.add("H", [`|  |`, `|--|`, `|  |`, ""])
+  font.add("L", [`|`, `|`, `|___`, ""])
+  font.add("T", [`-----`, `  |`, `  |`, ""])
+  font.add("j", [` .$`, ` |`, ` |`, `_/`])
+  font
+}
+
+fn small() -> Font {
+  var font = Font.new("small", 1)
+  for letter in ["H", "L", "T", "j", "x"] { font.add(letter, [letter]) }
+  font
+}
+
+// Shows each cell's style, which in these tests is a letter, or a dot if it has none.
+fn styles(banner: Banner<Char>) -> Text {
+  banner.rows.map(row => row.map(cell => "{cell.style else '.'}").join("")).join("\n")
+}
+
+fn plain(text: Str, layout: Layout) -> Banner<()> {
+  render([Span { text, style: () }], [big(), small()], layout)
+}
+
+test "each stroke keeps its letter's style through an overlap" {
+  spans = [
+    Span { text: "L", style: Char('r') },
+    Span { text: "T", style: Char('g') },
+    Span { text: "j", style: Char('b') },
+  ]
+
+  banner = render(spans, [big()], Layout { width: 80 })
+  expect banner.text().lines() == ["|-----. ", "|  |  |", "|__|  |", "     _/"]
+  expect styles(banner).lines() == ["rgggggbb", "r..g..b", "rrrg..b", ".....bb"]
+  expect banner.width() == 8 and banner.missing.is_empty()
+  expect banner.runs()[2] == [
+    Run { text: "|__", style: 'r' },
+    Run { text: "|", style: 'g' },
+    Run { text: "  ", style: none },
+    Run { text: "|", style: 'b' },
+  ]
+}
+
+test "the first font that fits is used" {
+  expect plain("HH HH", Layout { width: 15 }).rows.size == 4
+  expect plain("HH HH", Layout { width: 7, height: 8 }).text()
+    == "|  |  |\n|--|--|\n|  |  |\n\n|  |  |\n|--|--|\n|  |  |\n"
+
+  for layout in [
+    Layout { width: 6 },
+    Layout { width: 7, height: 7 },
+    Layout { width: 14, wrap: :nowhere },
+  ] {
+    banner = plain("HH HH", layout)
+    expect banner.choice == 1 and banner.text() == "HH HH"
+  }
+}
+
+test "it fails with the last font's reason if none fits" {
+  expect plain("HH HH", Layout { width: 1 }) fails :too_wide
+  expect plain("HH HH", Layout { width: 4, height: 1 }) fails :too_tall(2)
+  expect render([Span { text: "H", style: () }], [], Layout { width: 9 }) fails :no_font
+}
+
+expect "{NoFit.no_font}" == "there's no font to draw the text in"
+expect "{NoFit.too_wide}" == "no font fits: the text is too wide"
+expect "{NoFit.too_tall(2)}" == "no font fits: the text needs 2 rows"
+
+test "no text needs no room" {
+  layout = Layout { width: 0, height: 0 }
+  expect plain("", layout).rows.is_empty()
+  expect render(List<Span<()>>(), [], layout).width() == 0
+}
+
+test "a span's own font sits on the baseline, and stays when the others step down" {
+  own = [small()]
+  spans = [Span { text: "j", style: () }, Span { text: "x", style: (), fonts: own }]
+  fonts = [big(), small()]
+  expect render(spans, fonts, Layout { width: 4 }).text() == " . \n |\n | x\n_/"
+  expect render(spans, fonts, Layout { width: 3 }).text() == "jx"
+}
+
+test "each line is only as high as its own fonts" {
+  own = [small()]
+  spans = [Span { text: "H ", style: () }, Span { text: "xx", style: (), fonts: own }]
+  expect render(spans, [big()], Layout { width: 4 }).text() == "|  |\n|--|\n|  |\n\nxx"
+}
+
+test "a word isn't split where its style changes" {
+  spans = [Span { text: "x H", style: 1 }, Span { text: "L", style: 2 }]
+  expect render(spans, [small()], Layout { width: 3 }).text() == "x\nHL"
+}
+
+test "a missing letter is shown and reported, for the font that was used" {
+  banner = plain("LxL", Layout { width: 80 })
+  expect banner.text() == "|   ?|\n|   ?|\n|___?|___\n"
+  expect banner.choice == 0 and banner.missing == [Missing { letter: "x", font: "big" }]
+  expect plain("LxL", Layout { width: 3 }).missing.is_empty()
+}
+
+test "no rule merges a substitute away" {
+  var font = Font.new("wide", 1, rules: [:overwrite])
+  font.add("a", ["aa"])
+  font.add("?", ["??"])
+  expect render([Span { text: "axa", style: () }], [font], Layout { width: 9 }).text() == "aa??aa"
+}

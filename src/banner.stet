@@ -1,0 +1,69 @@
+// The finished banner: rows of characters in the caller's own styles.
+import ./letter { Missing }
+import ./line { Line, Mark }
+
+// One column of one row. A stroke or a protected blank has its letter's style, and any other blank
+// has none.
+pub data Cell<Style: Owned> { char: Char, style: Style? }
+
+// Cells that are side by side and have the same style.
+pub data Run<Style: Owned> { text: Text, style: Style? }
+
+pub data Banner<Style: Owned> {
+  // Rows aren't padded, so each ends at its last stroke or protected blank.
+  rows: List<List<Cell<Style>>>,
+  // Which of the preferred fonts was used, counting from 0.
+  choice: Size,
+  // The letters that were drawn with a substitute.
+  missing: List<Missing>,
+}
+
+// Returns the width of the widest row.
+pub fn Banner.width(self) -> Size { @rows.map(row => row.size).max() else 0 }
+
+// Returns the rows without their styles, with a line break between each and the next.
+pub fn Banner.text(self) -> Text {
+  var text = ""
+  for y, row in @rows {
+    if y > 0 { text.push('\n') }
+    for cell in row { text.push_char(cell.char) }
+  }
+
+  text
+}
+
+// Returns each row as runs, so that a printer has to change its style as seldom as possible.
+pub fn Banner.runs<Style: Owned + Copy + Equal>(self) -> List<List<Run<Style>>> {
+  @rows.map(row => runs_of(row))
+}
+
+fn runs_of<Style: Owned + Copy + Equal>(row: [Cell<Style>]) -> List<Run<Style>> {
+  var runs = List<Run<Style>>()
+  for x, cell in row {
+    if x == 0 or cell.style != row[x - 1].style { runs.push(Run { text: "", style: cell.style }) }
+    runs[runs.size - 1].text.push_char(cell.char)
+  }
+
+  runs
+}
+
+// Returns the lines' rows, top first. `styles` has the style of each span.
+pub fn paint<Style: Owned + Copy>(lines: [Line], styles: [Style]) -> List<List<Cell<Style>>> {
+  var rows = List<List<Cell<Style>>>()
+  for line in lines {
+    for row in line.rows { rows.push(row.map(mark => cell_of(mark, line, styles))) }
+  }
+
+  rows
+}
+
+fn cell_of<Style: Owned + Copy>(mark: Mark, line: Line, styles: [Style]) -> Cell<Style> {
+  (char, owner) = match mark {
+    :blank => return Cell { char: ' ', style: none }
+    :protected(owner) => (Char(' '), owner)
+    :stroke(owner, stroke) => (Char(stroke), owner)
+    :merged(merge) => (Char(merge.stroke), merge.owner)
+  }
+
+  Cell { char, style: styles[line.letters[owner].span] }
+}
