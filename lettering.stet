@@ -19,6 +19,7 @@ pub type LetterProblem = font.LetterProblem
 pub type Stroke = rules.Stroke
 pub type Rule = rules.Rule
 pub type Wrap = wrap.Wrap
+pub type Align = banner.Align
 pub type Banner<Style: Owned> = banner.Banner<Style>
 pub type Cell<Style: Owned> = banner.Cell<Style>
 pub type Run<Style: Owned> = banner.Run<Style>
@@ -32,7 +33,12 @@ pub const classic_rules: List<Rule> = rules.classic
 pub data Span<Style: Owned> { text: Str, style: Style, fonts: [Font] = [] }
 
 // The room that a banner has, in columns and rows, and how to use it.
-pub data Layout { width: Size, height: Size? = none, wrap: Wrap = :between_words }
+pub data Layout {
+  width: Size,
+  height: Size? = none,
+  wrap: Wrap = :between_words,
+  align: Align = :left,
+}
 
 // Says why there's no banner. If several fonts were tried, it's about the last.
 pub type NoFit =
@@ -87,6 +93,6 @@ fn render_choice<Style: Owned + Copy>(
   height = lines.sum(line => line.rows.size)
   if layout.height is some(max_height) and height > max_height { fail :too_tall(height) }
 
-  rows = banner.paint(lines, spans.map(span => span.style))
+  rows = banner.paint(lines, spans.map(span => span.style), layout.width, layout.align)
   Banner { rows, choice, missing: missing_among(letters) }
 }

@@ -104,3 +104,15 @@ test "no rule merges a substitute away" {
   font.add("?", ["??"])
   expect render([Span { text: "axa", style: () }], [font], Layout { width: 9 }).text() == "aa??aa"
 }
+
+fn aligned(text: Str, width: Size, align: Align) -> Text {
+  plain(text, Layout { width, align }).text()
+}
+
+test aligned {
+  "HHH L", 3, :left   => "HHH\nL"
+  "HHH L", 3, :center => "HHH\n L"
+  "HHH L", 3, :right  => "HHH\n  L"
+  "L", 7, :center     => " |\n |\n |___\n"
+  "L", 7, :right      => "   |\n   |\n   |___\n"
+}

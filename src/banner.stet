@@ -2,6 +2,8 @@
 import ./letter { Missing }
 import ./line { Line, Mark }
 
+pub type Align = left | center | right
+
 // One column of one row. A stroke or a protected blank has its letter's style, and any other blank
 // has none.
 pub data Cell<Style: Owned> { char: Char, style: Style? }
@@ -10,7 +12,7 @@ pub data Cell<Style: Owned> { char: Char, style: Style? }
 pub data Run<Style: Owned> { text: Text, style: Style? }
 
 pub data Banner<Style: Owned> {
-  // Rows aren't padded, so each ends at its last stroke or protected blank.
+  // Rows aren't padded on the right, so each ends at its last stroke or protected blank.
   rows: List<List<Cell<Style>>>,
   // Which of the preferred fonts was used, counting from 0.
   choice: Size,
@@ -47,14 +49,39 @@ fn runs_of<Style: Owned + Copy + Equal>(row: [Cell<Style>]) -> List<Run<Style>> 
   runs
 }
 
-// Returns the lines' rows, top first. `styles` has the style of each span.
-pub fn paint<Style: Owned + Copy>(lines: [Line], styles: [Style]) -> List<List<Cell<Style>>> {
+// Returns the lines' rows, top first, each line aligned in `width`. `styles` has each span's style.
+pub fn paint<Style: Owned + Copy>(
+  lines: [Line],
+  styles: [Style],
+  width: Size,
+  align: Align,
+) -> List<List<Cell<Style>>> {
   var rows = List<List<Cell<Style>>>()
   for line in lines {
-    for row in line.rows { rows.push(row.map(mark => cell_of(mark, line, styles))) }
+    indent = align.indent(width - line.width)
+    for row in line.rows { rows.push(paint_row(row, indent, line, styles)) }
   }
 
   rows
+}
+
+fn Align.indent(self, spare_columns: Size) -> Size {
+  match self {
+    :left => 0
+    :center => spare_columns / 2
+    :right => spare_columns
+  }
+}
+
+fn paint_row<Style: Owned + Copy>(
+  marks: [Mark],
+  indent: Size,
+  line: Line,
+  styles: [Style],
+) -> List<Cell<Style>> {
+  if marks.is_empty() { return [] }
+  List.filled(indent, cell_of(:blank, line, styles))
+    + marks.map(mark => cell_of(mark, line, styles))
 }
 
 fn cell_of<Style: Owned + Copy>(mark: Mark, line: Line, styles: [Style]) -> Cell<Style> {
