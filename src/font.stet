@@ -72,7 +72,7 @@ fn column_of(ink: Ink, ascent: Ascent, descent: Size) -> Glyph {
 pub fn Font.height(self) -> Int { @ascent + @descent }
 
 // Adds a letter, or replaces it. Its rows go top first, and short ones are padded with spaces. If
-// they have no strokes, the letter is a gap as wide as they are. The letter U+FFFD, or failing that
+// they have only spaces, all of those are protected. The letter U+FFFD, or failing that
 // "?", also stands in for the letters that the font lacks.
 pub fn Font.add(edit self, letter: Str, rows: [Str]) fails BadLetter {
   claim if fails { identical(self, old self) }
@@ -87,7 +87,7 @@ pub fn Font.add(edit self, letter: Str, rows: [Str]) fails BadLetter {
 fn read_glyph(rows: [Str], protected_blank: Char) -> Glyph fails LetterProblem {
   width = rows.map(row => row.char_count()).max() else 0
   drawn = rows.map(row => row.pad_end(width).char_list().map(c => read_ink(c, protected_blank)))
-  if Glyph.from_rows(drawn) is some(glyph) and glyph.has_strokes() { return glyph }
+  if Glyph.from_rows(drawn) is some(glyph) { return glyph }
   Glyph.from_rows(drawn.map(row => row.map(_ => Ink.protected))) else fail :no_columns
 }
 

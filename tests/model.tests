@@ -46,7 +46,7 @@ fn shape_of(key: Key, design: Design, span: Int) -> Shape {
   }
 
   is_gap = spots.all(spot => spot.char is ' ' | '$')
-  if is_gap { spots = spots.map(spot => Spot { ..spot, char: '$' }) }
+  if spots.all(spot => spot.char == ' ') { spots = spots.map(spot => Spot { ..spot, char: '$' }) }
   spots.retain(spot => spot.char != ' ')
   margin = spots.map(spot => spot.column).min() else panic("every shape has a spot")
   for edit spot in spots { spot.column -= margin }
