@@ -1,0 +1,183 @@
+// Reads fonts in FIGlet's format, which is that of .flf files.
+//
+// The font's hardblanks become protected blanks, and its layout becomes merging rules. Its rule for
+// merging two hardblanks is left out, since that would squeeze one away. So are its vertical layout
+// and its print direction.
+
+pub module
+
+import unicode
+import ./lettering { Ascent, BadLetter, Font, Rule }
+
+// Lines are counted from 1.
+pub data BadFont { line: Int, problem: Problem }
+
+pub type Problem = bad_header | cut_short | bad_code | bad_letter(BadLetter)
+
+BadFont is Shown {
+  fn text(self) -> Text {
+    reason = match @problem {
+      :bad_header => "this isn't a FIGlet font's header"
+      :cut_short => "the font ends too soon"
+      :bad_code => "a character's code was expected"
+      :bad_letter(refusal) => "{refusal}"
+    }
+
+    "line {@line}: {reason}"
+  }
+}
+
+data Header {
+  hardblank: Char,
+  height: Ascent,
+  ascent: Ascent,
+  comment_lines: Size,
+  // The bits of what the format calls Full_Layout.
+  layout: Size,
+}
+
+const kerning_bit = 64
+const smushing_bit = 128
+const rule_bits = 63
+
+// The letters that come first in every font, with no code before them.
+const untagged_codes = List.filled_by(95, at => Int(32 + at)) + [196, 214, 220, 228, 246, 252, 223]
+
+// Reads a font file, in UTF-8 or else in Latin-1. Letters that it leaves blank count as missing.
+pub fn parse(name: Str, file: [u8]) -> Font fails BadFont {
+  text = decode(file)
+  lines = text.trim_prefix("\u{feff}").trim_end().lines()
+  header = read_header(lines.first() else "") else fail BadFont { line: 1, problem: :bad_header }
+
+  // This comes before the font is made, whose memory grows with the height that the header claims.
+  var at = 1 + header.comment_lines
+  if header.height > lines.size - at { fail BadFont { line: lines.size, problem: :cut_short } }
+
+  var font = Font.new(
+    name,
+    header.ascent,
+    header.height - header.ascent,
+    header.rules(),
+    header.protected_blank(),
+  )
+  for code in untagged_codes {
+    if at == lines.size { break }
+    add_letter(edit font, header, code, lines, at)
+    at += header.height
+  }
+
+  while at < lines.size {
+    tag = lines[at].words().first()
+    at += 1
+    if tag is some(word) {
+      code = read_code(word) else fail BadFont { line: at, problem: :bad_code }
+      add_letter(edit font, header, code, lines, at)
+      at += header.height
+    }
+  }
+
+  font
+}
+
+fn decode(file: [u8]) -> Text {
+  if file.utf8() is some(text) { return text }
+  var text = ""
+  for byte in file { text.push_char(Char(byte)) }
+  text
+}
+
+fn read_header(line: Str) -> Header? {
+  rest = try line.strip_prefix("flf2a")
+  (hardblank, size) = try rest.bytes.decode_char(0)
+  numbers = rest[size..].words().map(word => word.to_int())
+  [some(height), some(baseline), _, some(old_layout), some(comment_lines), ..] =
+    numbers else return none
+  layout = if numbers.get(6) is some(some(full_layout)) {
+    full_layout
+  } else {
+    from_old_layout(old_layout)
+  }
+
+  // FIGlet never reads the baseline, so a font that works there may give one outside its rows.
+  ascent = if 1 <= baseline <= height { baseline } else { height }
+  Header {
+    hardblank,
+    height: try Ascent.of(height),
+    ascent: try Ascent.of(ascent),
+    comment_lines: try Size.of(comment_lines),
+    layout: try Size.of(layout),
+  }
+}
+
+fn from_old_layout(layout: Int) -> Int {
+  if layout < 0 {
+    0
+  } else if layout == 0 {
+    kerning_bit
+  } else {
+    smushing_bit | (layout & rule_bits)
+  }
+}
+
+fn Header.rules(self) -> List<Rule> {
+  if (@layout & smushing_bit) == 0 { return [] }
+  if (@layout & rule_bits) == 0 { return [:overwrite] }
+  by_bit: List<(Int, Rule)> = [
+    (1, :equal),
+    (2, :underscore),
+    (4, :hierarchy),
+    (8, :opposite),
+    (16, :cross),
+  ]
+  by_bit.filter(((bit, _)) => (@layout & bit) != 0).map(((_, rule)) => rule)
+}
+
+// In a font whose letters don't slide at all, every blank is protected.
+fn Header.protected_blank(self) -> Char {
+  if (@layout & (kerning_bit | smushing_bit)) == 0 { ' ' } else { @hardblank }
+}
+
+// Reads a number as C writes it: in decimal, in octal after 0, or in hexadecimal after 0x.
+fn read_code(word: Str) -> Int? {
+  digits = word.trim_prefix("-").lower_ascii()
+  magnitude = try if digits.strip_prefix("0x") is some(hex) {
+    hex.parse_digits(16)
+  } else {
+    digits.parse_digits(if digits.starts_with("0") { 8 } else { 10 })
+  }
+
+  code = try Int.of(magnitude)
+  if word.starts_with("-") { -code } else { code }
+}
+
+// Adds the letter whose rows begin at `lines[at]`.
+fn add_letter(edit font: Font, header: Header, code: Int, lines: [Str], at: Size) fails BadFont {
+  if header.height > lines.size - at { fail BadFont { line: lines.size, problem: :cut_short } }
+
+  // No text can ask for a negative code. Code 0 is the font's substitute for missing letters.
+  if code < 0 { return }
+  letter = if code == 0 {
+    '\u{fffd}'
+  } else {
+    char_of(code) else fail BadFont { line: at, problem: :bad_code }
+  }
+
+  rows = lines[at..at + header.height].map(line => {
+    without_end_marks(line).replace("{header.hardblank}", "{header.protected_blank()}")
+  })
+
+  is_blank = rows.all(row => row.char_list().all(char => char == ' ' or char == header.hardblank))
+  if rows.all(row => row.is_empty()) or (is_blank and not letter.is_space()) { return }
+  font.add("{letter}", rows.map(row => row[..])) catch refusal {
+    fail BadFont { line: at + 1, problem: :bad_letter(refusal) }
+  }
+}
+
+fn char_of(code: Int) -> Char? { Char.of(try u32.of(code)) }
+
+// A row ends with one or more of some character, usually @, that shows how wide it is.
+fn without_end_marks(line: Str) -> Str {
+  row = line.trim_end()
+  mark = row.char_list().last() else return row
+  unicode.split_suffix_where(row, char => char == mark).0
+}

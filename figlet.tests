@@ -1,0 +1,79 @@
+import ./lettering { Layout, Span, render }
+
+// Returns a font file of two rows that has a space, ! and ", and leaves its other letters empty.
+fn sample(header: Str, tagged: Str = "") -> Text {
+  letters = " $@\n $@@\n |_| @\n  .| @@  \n|@$#\n|##\n"
+  "{header}\nA comment\n{letters}{"@\n@@\n".repeat(99)}{tagged}"
+}
+
+const usual_header = "flf2a$ 2 1 8 15 1"
+
+fn drawn(file: [u8], text: Str) -> Text {
+  render([Span { text, style: () }], [parse("sample", file)], Layout { width: 80 }).text()
+}
+
+test "a font's letters, baseline and hardblanks are read" {
+  file = sample(usual_header)
+  font = parse("sample", file)
+  expect font.name == "sample" and font.ascent == 1 and font.descent == 1
+  expect font.has("!") and not font.has("A") and not font.has("ß")
+  expect drawn(file, `!"! !`) == "|_|@ |_| |_|\n .|   .|  .|"
+  expect drawn("\u{feff}{file.replace("\n", "\r\n")}\r\n", `!"! !`) == drawn(file, `!"! !`)
+}
+
+fn rules_for(layout: Str) -> List<Rule> { parse("sample", sample("flf2a$ 2 1 8 {layout}")).rules }
+
+test rules_for {
+  "-1 1"         => []
+  "0 1"          => []
+  "5 1"          => [:equal, :hierarchy]
+  "32 1"         => []
+  "63 1"         => lettering.classic_rules
+  "15 1 0 24463" => [:equal, :underscore, :hierarchy, :opposite]
+  "0 1 0 128"    => [:overwrite]
+  "0 1 0 79"     => []
+  "1 1 0 words"  => [:equal]  // FIGlet also ignores words after the numbers that it needs.
+}
+
+test "letters keep their width, touch or merge, as the layout says" {
+  (layout, top) = each(("-1", " |_|  |_| "), ("0", "|_||_|"), ("1", "|_|_|"))
+  expect drawn(sample("flf2a$ 2 1 8 {layout} 1"), "!!").lines()[0] == top
+}
+
+test "a letter's code may be decimal, octal or hexadecimal" {
+  code = each("233", "0351", "0xE9", "0Xe9")
+  file = sample(usual_header, "-2\nx@\nx@@\n\n{code}  E WITH ACUTE\n'@\ne@@\n")
+  expect drawn(file, "é") == "'\ne"
+}
+
+test "code 0 stands in for a letter that's absent or blank" {
+  expect drawn(sample(usual_header, "0\n#@\n#@@\n65\n$@\n @@\n"), "A漢") == "##\n##"
+}
+
+test "a file that isn't UTF-8 is read as Latin-1" {
+  expect drawn(concat([sample(usual_header, "65\n"), [0xb0], "@\n@@\n"]), "A") == "°\n"
+}
+
+expect parse("short", "flf2a$ 1 1 8 0 0\n$@\n!@\n").has("!")
+expect parse("sample", sample("flf2a$ 2 {each(0, 3)} 8 0 1")).ascent == 2
+
+fn refusal(file: Str) -> Text {
+  _ = parse("sample", file) catch e { return "{e}" }
+  "read"
+}
+
+test refusal {
+  ""                                      => "line 1: this isn't a FIGlet font's header"
+  "flf2a$ 2 1 8 0"                        => "line 1: this isn't a FIGlet font's header"
+  "flf2a$ 0 1 8 0 0"                      => "line 1: this isn't a FIGlet font's header"
+  "flf2a$ 1 1 8 0 -1"                     => "line 1: this isn't a FIGlet font's header"
+  "flf2a$ 99999999999 1 8 0 0\n$@"        => "line 2: the font ends too soon"
+  "flf2a$ 1 1 8 0 99999999999\n$@"        => "line 2: the font ends too soon"
+  "flf2a$ 2 1 8 0 0\n$@\n$@@\n|@"         => "line 4: the font ends too soon"
+  sample(usual_header, "65")              => "line 207: the font ends too soon"
+  sample(usual_header, "A\n|@\n|@@")      => "line 207: a character's code was expected"
+  sample(usual_header, "0xd800\n|@\n|@@") => "line 207: a character's code was expected"
+}
+
+expect refusal("flf2a$ 1 1 8 0 0\n$@\n漢@")
+  == `line 3: can't add the letter "!": U+6f22 isn't a visible character of one column`
