@@ -1,0 +1,28 @@
+// Renders texts of 150,000 letters, in the shapes that would stall a layout that isn't linear.
+import lettering { Layout, Span }
+import ../demo/fonts
+
+const letter_count = 150_000
+
+fn check(name: Str, text: Str, layout: Layout, height: Int, width: Int) {
+  start = Clock.monotonic()
+  banner = lettering.render([Span { text, style: () }], [fonts.outline()], layout)
+  Console.print("{name}: {banner.rows.size} by {banner.width()} in {Clock.monotonic() - start}")
+  if banner.rows.size != height or banner.width() != width { panic("{name} has the wrong size") }
+}
+
+fn main() {
+  // A 0 is five rows high, and adds six columns to the wall that it shares. So a word takes 25.
+  words = "0000 ".repeat(letter_count / 5)
+  check("many lines", words.trim_end(), Layout { width: 80 }, letter_count / 15 * 5, 77)
+  check("one line", words, Layout { width: Size.largest() }, 5, letter_count / 5 * 26)
+  check(
+    "one word",
+    "0".repeat(letter_count),
+    Layout { width: 61, wrap: :anywhere },
+    letter_count / 10 * 5,
+    61,
+  )
+  check("one gap", "0{" ".repeat(letter_count)}0", Layout { width: 80 }, 10, 7)
+  check("empty lines", "\n".repeat(letter_count), Layout { width: 80 }, letter_count * 5, 0)
+}
