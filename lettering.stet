@@ -90,7 +90,7 @@ fn render_choice<Style: Owned + Copy>(
   }
 
   lines = wrap.lines_of(letters, layout.width, layout.wrap) else fail :too_wide
-  height = lines.sum(line => line.rows.size)
+  height = lines.sum(line => line.canvas.rows.size)
   if layout.height is some(max_height) and height > max_height { fail :too_tall(height) }
 
   rows = banner.paint(lines, spans.map(span => span.style), layout.width, layout.align)

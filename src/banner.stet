@@ -1,6 +1,7 @@
 // The finished banner: rows of characters in the caller's own styles.
 import ./letter { Missing }
-import ./line { Line, Mark }
+import ./canvas { Mark }
+import ./line { Line }
 
 pub type Align = left | center | right
 
@@ -59,7 +60,7 @@ pub fn paint<Style: Owned + Copy>(
   var rows = List<List<Cell<Style>>>()
   for line in lines {
     indent = align.indent(width - line.width)
-    for row in line.rows { rows.push(paint_row(row, indent, line, styles)) }
+    for row in line.canvas.rows { rows.push(paint_row(row, indent, line, styles)) }
   }
 
   rows

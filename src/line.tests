@@ -10,7 +10,7 @@ fn font_of(ascent: font.Ascent, descent: Size, rules: [Rule], drawings: [(Str, S
 
 // Shows a line's rows with commas between them, and its protected blanks as $.
 fn Line.picture(self) -> Text {
-  @rows
+  @canvas.rows
     .map(
       row => row
         .map(mark => match mark {
@@ -77,7 +77,7 @@ test "a merged cell takes no third stroke" {
 test "a merged cell belongs to the letter whose stroke shows, or else to the later one" {
   (left, right, owner) = each(("a|", "_b", 0), ("a_", "|b", 1), ("a|", "|b", 1), ("a>", "<b", 1))
   font = font_of(1, 0, rules.classic, [("a", left), ("b", right)])
-  expect Line.fill(letters_of("ab", font, 0), 80).rows[0][1] is :merged(merge)
+  expect Line.fill(letters_of("ab", font, 0), 80).canvas.rows[0][1] is :merged(merge)
     and merge.owner == owner
 }
 
@@ -113,5 +113,5 @@ test "strokes of two fonts merge only if both fonts' rules agree" {
 test "a line stops at the first letter that doesn't fit" {
   font = sample_font([:equal])
   (width, count) = each((0, 0), (2, 0), (3, 1), (4, 1), (5, 2), (6, 3))
-  expect Line.fill(letters_of("HHl", font, 0), width).letter_count() == count
+  expect Line.fill(letters_of("HHl", font, 0), width).letters.size == count
 }

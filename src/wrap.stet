@@ -24,7 +24,7 @@ fn paragraph_lines(letters: [Letter], max_width: Size, wrap: Wrap) -> List<Line>
   var lines = List<Line>(), start = 0
   while start < letters.size {
     line = try first_line(letters[start..], max_width, wrap)
-    start += line.letter_count()
+    start += line.letters.size
     lines.push(line)
 
     // The break takes the place of these spaces.
@@ -37,7 +37,7 @@ fn paragraph_lines(letters: [Letter], max_width: Size, wrap: Wrap) -> List<Line>
 // Returns the longest line that fits and that ends where it may.
 fn first_line(letters: [Letter], max_width: Size, wrap: Wrap) -> Line? {
   line = Line.fill(letters, max_width)
-  count = line.letter_count()
+  count = line.letters.size
   if count == letters.size { return line }
   if wrap is :nowhere { return none }
   if last_word_end(letters, count) is some(end) { return Line.fill(letters[..end], max_width) }

@@ -7,11 +7,7 @@ fn wrapped(text: Str, max_width: Size, wrap: Wrap) -> Text {
   var font = Font.new("test", 1, rules: [:equal])
   font.add("W", ["|_|"])
   lines = lines_of(letters_of(text, font, 0), max_width, wrap) else return "too wide"
-  lines
-    .map(line => {
-      "[{line.letters[..line.letter_count()].map(letter => letter.text).join("")}]"
-    })
-    .join("")
+  lines.map(line => { "[{line.letters.map(letter => letter.text).join("")}]" }).join("")
 }
 
 test wrapped {
@@ -47,5 +43,5 @@ test wrapped {
 test "an empty line is as high as its font" {
   font = Font.new("test", 3, descent: 1)
   lines = try lines_of(letters_of("\n", font, 0), 0, :nowhere)
-  expect lines.map(line => line.rows.size) == [4]
+  expect lines.map(line => line.canvas.rows.size) == [4]
 }

@@ -1,0 +1,90 @@
+// The rows of one line while its letters are drawn, from left to right.
+//
+// The functions here take the line's letters, and the position `at` of the one to be drawn next.
+import ./font { Font }
+import ./glyph { Ink, Strip }
+import ./letter { Letter }
+import ./rules { Stroke }
+
+// What a line has in one cell. Each Size is the position of a letter in the line.
+pub type Mark = blank | protected(Size) | stroke(Size, Stroke) | merged(Merge)
+
+// Two letters' strokes in one cell, which shows `stroke` in the style of the letter `owner`.
+pub data Merge { left: Size, right: Size, stroke: Stroke, owner: Size }
+
+pub type Canvas {
+  // No row ends with a blank, so a row's size is where the room for the next letter begins.
+  pub readonly rows: List<List<Mark>>,
+  // How many of the rows are on or above the baseline.
+  pub readonly ascent: Size,
+}
+
+pub fn Canvas.new() -> Canvas { Canvas { rows: [], ascent: 0 } }
+
+// Returns a row by its level, which is 0 just under the baseline and grows downward. Every font
+// counts levels that way, which is what aligns them.
+fn Canvas.row(self, level: Int) -> [Mark] {
+  if -@ascent <= level < @rows.size - @ascent { @rows[@ascent + level] } else { [] }
+}
+
+// Returns the leftmost column, down to `limit`, that a letter can slide to. It's the end of each
+// row that stops it, whichever earlier letter drew that.
+pub fn Canvas.closest_column(self, letters: [Letter], at: Size, limit: Size) -> Size {
+  var column = limit
+  for y, strip in letters[at].glyph.strips {
+    if strip.ink.is_empty() { continue }
+    row = @row(y - letters[at].font.ascent)
+    overlap = if merge_of(row, strip, letters, at) is none { 0 } else { 1 }
+    column = max(column, row.size - overlap - strip.indent)
+  }
+
+  column
+}
+
+// Returns what a row's last mark and the start of a letter's strip would merge into. A cell that
+// has merged takes no third stroke, since no rule says that all three may share it.
+fn merge_of(row: [Mark], strip: Strip, letters: [Letter], at: Size) -> Merge? {
+  :stroke(left, left_stroke) = try row.last() else return none
+  :stroke(right_stroke) = try strip.ink.first() else return none
+  stroke = try rules.merge(letters[at].font.rules, left_stroke, right_stroke)
+  if rules.merge(letters[left].font.rules, left_stroke, right_stroke) != stroke { return none }
+
+  owner = if stroke == left_stroke and stroke != right_stroke { left } else { at }
+  Merge { left, right: at, stroke, owner }
+}
+
+// Adds empty rows until the canvas is as high and as deep as the font.
+pub fn Canvas.make_room(edit self, font: Font) {
+  if font.ascent > @ascent {
+    @rows = List.filled(font.ascent - @ascent, List<Mark>()) + @rows
+    @ascent = font.ascent
+  }
+
+  @rows.grow_to(@ascent + font.descent, [])
+}
+
+// Draws a letter, once there's room for its font, no further left than its closest column.
+pub fn Canvas.draw(edit self, letters: [Letter], at: Size, column: Size) {
+  top = @ascent - letters[at].font.ascent
+  for y, strip in letters[at].glyph.strips {
+    if not strip.ink.is_empty() { draw_strip(edit @rows[top + y], strip, letters, at, column) }
+  }
+}
+
+fn draw_strip(edit row: List<Mark>, strip: Strip, letters: [Letter], at: Size, column: Size) {
+  start = column + strip.indent
+  if start < row.size {
+    row[start] = :merged(merge_of(row, strip, letters, at) else panic("the letter slid too far"))
+  }
+
+  row.grow_to(start, :blank)
+  for ink in strip.ink[row.size - start..] { row.push(mark_of(ink, at)) }
+}
+
+fn mark_of(ink: Ink, owner: Size) -> Mark {
+  match ink {
+    :blank => :blank
+    :protected => :protected(owner)
+    :stroke(stroke) => :stroke(owner, stroke)
+  }
+}
