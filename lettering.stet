@@ -64,6 +64,25 @@ pub fn render<Style: Owned + Copy>(
   fonts: [Font],
   layout: Layout,
 ) -> Banner<Style> fails NoFit {
+  claim if succeeds {
+    every row in result.rows { row.size <= layout.width }
+  }
+
+  claim if succeeds and layout.height is some(max_height) { result.rows.size <= max_height }
+
+  // The fonts that were used fit, and none that were preferred to them do.
+  claim if succeeds { fits(spans, fonts, result.choice, layout) }
+  claim if succeeds {
+    every earlier in 0..result.choice { not fits(spans, fonts, earlier, layout) }
+  }
+
+  // It fails only if a span has no font, or if no choice fits.
+  claim if fails {
+    spans.any(span => span.fonts.is_empty() and fonts.is_empty()) or every span in spans {
+      every choice in 0..span.preferred(fonts).size { not fits(spans, fonts, choice, layout) }
+    }
+  }
+
   if spans.any(span => span.preferred(fonts).is_empty()) { fail :no_font }
   last_choice = spans.map(span => span.preferred(fonts).size - 1).max() else 0
   for choice in 0..last_choice {
@@ -71,6 +90,15 @@ pub fn render<Style: Owned + Copy>(
   }
 
   render_choice(spans, fonts, last_choice, layout)
+}
+
+spec fn fits<Style: Owned + Copy>(
+  spans: [Span<Style>],
+  fonts: [Font],
+  choice: Size,
+  layout: Layout,
+) -> Bool {
+  render_choice(spans, fonts, choice, layout) returns _
 }
 
 fn Span.preferred(self, fonts: [Font]) -> [Font] {

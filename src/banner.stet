@@ -57,6 +57,9 @@ pub fn paint<Style: Owned + Copy>(
   width: Size,
   align: Align,
 ) -> List<List<Cell<Style>>> {
+  claim every row in result { row.size <= width }
+  claim result.size == lines.sum(line => line.canvas.rows.size)
+
   var rows = List<List<Cell<Style>>>()
   for line in lines {
     indent = align.indent(width - line.width)

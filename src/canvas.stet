@@ -30,6 +30,8 @@ fn Canvas.row(self, level: Int) -> [Mark] {
 // Returns the leftmost column, down to `limit`, that a letter can slide to. It's the end of each
 // row that stops it, whichever earlier letter drew that.
 pub fn Canvas.closest_column(self, letters: [Letter], at: Size, limit: Size) -> Size {
+  claim result >= limit
+
   var column = limit
   for y, strip in letters[at].glyph.strips {
     if strip.ink.is_empty() { continue }
@@ -55,6 +57,10 @@ fn merge_of(row: [Mark], strip: Strip, letters: [Letter], at: Size) -> Merge? {
 
 // Adds empty rows until the canvas is as high and as deep as the font.
 pub fn Canvas.make_room(edit self, font: Font) {
+  claim every width: Size {
+    if (old self).is_within(width) { @is_within(width) }
+  }
+
   if font.ascent > @ascent {
     @rows = List.filled(font.ascent - @ascent, List<Mark>()) + @rows
     @ascent = font.ascent
@@ -65,6 +71,10 @@ pub fn Canvas.make_room(edit self, font: Font) {
 
 // Draws a letter, once there's room for its font, no further left than its closest column.
 pub fn Canvas.draw(edit self, letters: [Letter], at: Size, column: Size) {
+  spec end = column + letters[at].glyph.width
+
+  claim if (old self).is_within(end) { @is_within(end) }
+
   top = @ascent - letters[at].font.ascent
   for y, strip in letters[at].glyph.strips {
     if not strip.ink.is_empty() { draw_strip(edit @rows[top + y], strip, letters, at, column) }
@@ -72,6 +82,8 @@ pub fn Canvas.draw(edit self, letters: [Letter], at: Size, column: Size) {
 }
 
 fn draw_strip(edit row: List<Mark>, strip: Strip, letters: [Letter], at: Size, column: Size) {
+  claim row.size == column + strip.indent + strip.ink.size
+
   start = column + strip.indent
   if start < row.size {
     row[start] = :merged(merge_of(row, strip, letters, at) else panic("the letter slid too far"))
@@ -87,4 +99,8 @@ fn mark_of(ink: Ink, owner: Size) -> Mark {
     :protected => :protected(owner)
     :stroke(stroke) => :stroke(owner, stroke)
   }
+}
+
+pub spec fn Canvas.is_within(self, width: Int) -> Bool {
+  every row in @rows { row.size <= width }
 }

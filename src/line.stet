@@ -11,9 +11,12 @@ pub type Line {
   pub readonly canvas: Canvas,
   pub readonly width: Size,
 }
+  claim @canvas.is_within(@width)
 
 // Returns a line with no letters, as high as the font.
 pub fn Line.empty(font: Font) -> Line {
+  claim result.width == 0
+
   var canvas = Canvas.new()
   canvas.make_room(font)
   Line { letters: [], columns: [], canvas, width: 0 }
@@ -21,8 +24,13 @@ pub fn Line.empty(font: Font) -> Line {
 
 // Returns a line of as many of the first letters as fit in the width.
 pub fn Line.fill(letters: [Letter], max_width: Size) -> Line {
+  claim result.width <= max_width
+
   var canvas = Canvas.new(), columns = List<Size>(), width: Size = 0
   for at, letter in letters {
+    invariant columns.size == at and width <= max_width and canvas.is_within(width)
+    invariant width == if at == 0 { 0 } else { columns[at - 1] + letters[at - 1].glyph.width }
+
     limit = if at == 0 {
       0
     } else {

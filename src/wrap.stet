@@ -7,6 +7,10 @@ pub type Wrap = between_words | anywhere | nowhere
 
 // Returns the text's lines, or none if some part that can't be split is too wide.
 pub fn lines_of(letters: [Letter], max_width: Size, wrap: Wrap) -> List<Line>? {
+  claim if result is some(lines) {
+    every line in lines { line.width <= max_width }
+  }
+
   var lines = List<Line>(), start = 0
   while start < letters.size {
     rest = letters[start..]
