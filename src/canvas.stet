@@ -1,6 +1,8 @@
 // The rows of one line while its letters are drawn, from left to right.
 //
 // The functions here take the line's letters, and the position `at` of the one to be drawn next.
+part canvas_spec
+
 import ./font { Font }
 import ./glyph { Ink, Strip }
 import ./letter { Letter }
@@ -30,10 +32,15 @@ fn Canvas.row(self, level: Int) -> [Mark] {
 // Returns the leftmost column, down to `limit`, that a letter can slide to. It's the end of each
 // row that stops it, whichever earlier letter drew that.
 pub fn Canvas.closest_column(self, letters: [Letter], at: Size, limit: Size) -> Size {
-  claim result >= limit
+  claim result >= limit and @has_room(letters, at, result)
+  claim every column in limit..result { not @has_room(letters, at, column) }
 
   var column = limit
   for y, strip in letters[at].glyph.strips {
+    invariant column >= limit and every done in 0..y { @has_room_in_row(letters, at, done, column) }
+    invariant column == limit
+      or any done in 0..y { not @has_room_in_row(letters, at, done, column - 1) }
+
     if strip.ink.is_empty() { continue }
     row = @row(y - letters[at].font.ascent)
     overlap = if merge_of(row, strip, letters, at) is none { 0 } else { 1 }
@@ -46,6 +53,13 @@ pub fn Canvas.closest_column(self, letters: [Letter], at: Size, limit: Size) -> 
 // Returns what a row's last mark and the start of a letter's strip would merge into. A cell that
 // has merged takes no third stroke, since no rule says that all three may share it.
 fn merge_of(row: [Mark], strip: Strip, letters: [Letter], at: Size) -> Merge? {
+  claim (result is not none) == may_merge(row, strip, letters, at)
+  claim if result is some(merge) {
+    row.size > 0
+      and strip.ink.size > 0
+      and is_drawn_over(row[row.size - 1], strip.ink[0], :merged(merge), letters, at)
+  }
+
   :stroke(left, left_stroke) = try row.last() else return none
   :stroke(right_stroke) = try strip.ink.first() else return none
   stroke = try rules.merge(letters[at].font.rules, left_stroke, right_stroke)
@@ -57,6 +71,8 @@ fn merge_of(row: [Mark], strip: Strip, letters: [Letter], at: Size) -> Merge? {
 
 // Adds empty rows until the canvas is as high and as deep as the font.
 pub fn Canvas.make_room(edit self, font: Font) {
+  claim @ascent >= font.ascent and @rows.size - @ascent >= font.descent
+  claim every level: Int { @row(level) == (old self).row(level) }
   claim every width: Size {
     if (old self).is_within(width) { @is_within(width) }
   }
@@ -71,18 +87,53 @@ pub fn Canvas.make_room(edit self, font: Font) {
 
 // Draws a letter, once there's room for its font, no further left than its closest column.
 pub fn Canvas.draw(edit self, letters: [Letter], at: Size, column: Size) {
+  require letters[at].font.ascent <= @ascent
+  require letters[at].glyph.strips.size - letters[at].font.ascent <= @rows.size - @ascent
+  proved require @has_room(letters, at, column)
+
   spec end = column + letters[at].glyph.width
 
   claim if (old self).is_within(end) { @is_within(end) }
+  claim every level: Int {
+    every x: Int {
+      is_drawn_over(
+        (old self).mark(level, x),
+        letters[at].ink(level, x - column),
+        @mark(level, x),
+        letters,
+        at,
+      )
+    }
+  }
 
   top = @ascent - letters[at].font.ascent
   for y, strip in letters[at].glyph.strips {
+    invariant @ascent == old @ascent and @rows.size == old @rows.size
+    invariant if (old self).is_within(end) { @is_within(end) }
+    invariant every index in 0..@rows.size {
+      if top <= index < top + y {
+        is_strip_drawn(
+          (old @rows)[index],
+          letters[at].glyph.strips[index - top],
+          @rows[index],
+          letters,
+          at,
+          column,
+        )
+      } else {
+        @rows[index] == (old @rows)[index]
+      }
+    }
+
     if not strip.ink.is_empty() { draw_strip(edit @rows[top + y], strip, letters, at, column) }
   }
 }
 
 fn draw_strip(edit row: List<Mark>, strip: Strip, letters: [Letter], at: Size, column: Size) {
+  proved require is_clear(row, strip, letters, at, column)
+
   claim row.size == column + strip.indent + strip.ink.size
+  claim is_strip_drawn(old row, strip, row, letters, at, column)
 
   start = column + strip.indent
   if start < row.size {
@@ -99,8 +150,4 @@ fn mark_of(ink: Ink, owner: Size) -> Mark {
     :protected => :protected(owner)
     :stroke(stroke) => :stroke(owner, stroke)
   }
-}
-
-pub spec fn Canvas.is_within(self, width: Int) -> Bool {
-  every row in @rows { row.size <= width }
 }

@@ -44,3 +44,7 @@ pub fn Glyph.has_strokes(self) -> Bool {
 
 // Returns the same shape, made to stand apart from its neighbors.
 pub fn Glyph.apart(self) -> Glyph { Glyph { ..self, stands_apart: true } }
+
+pub spec fn Strip.ink_at(self, x: Int) -> Ink {
+  if @indent <= x < @indent + @ink.size { @ink[x - @indent] } else { :blank }
+}

@@ -1,7 +1,7 @@
 // Finds the glyph for each letter of a text.
 import unicode
 import ./font { Font, glyph_for, is_white_space, substitute_in }
-import ./glyph { Glyph }
+import ./glyph { Glyph, Ink }
 
 // A line may wrap at a `space`. A `missing` letter has its font's substitute as its glyph.
 pub type Kind = ordinary | missing | space | line_break
@@ -42,4 +42,10 @@ pub fn missing_among(letters: [Letter]) -> List<Missing> {
   }
 
   missing.keys()
+}
+
+// Returns the letter's ink by its level, which is 0 just under the baseline, and its own column.
+pub spec fn Letter.ink(self, level: Int, x: Int) -> Ink {
+  y = @font.ascent + level
+  if 0 <= y < @glyph.strips.size { @glyph.strips[y].ink_at(x) } else { :blank }
 }

@@ -1,7 +1,9 @@
 // Sets letters on one line, sliding each as close as it may come to those before it.
-import ./canvas { Canvas }
+part line_spec
+
+import ./canvas { Canvas, Mark }
 import ./font { Font }
-import ./glyph { Glyph }
+import ./glyph { Glyph, Ink }
 import ./letter { Letter }
 
 pub type Line {
@@ -12,6 +14,7 @@ pub type Line {
   pub readonly width: Size,
 }
   claim @canvas.is_within(@width)
+  claim @columns.size == @letters.size and is_faithful(@canvas, @letters, @columns)
 
 // Returns a line with no letters, as high as the font.
 pub fn Line.empty(font: Font) -> Line {
@@ -28,6 +31,7 @@ pub fn Line.fill(letters: [Letter], max_width: Size) -> Line {
 
   var canvas = Canvas.new(), columns = List<Size>(), width: Size = 0
   for at, letter in letters {
+    invariant is_faithful(canvas, letters, columns)
     invariant columns.size == at and width <= max_width and canvas.is_within(width)
     invariant width == if at == 0 { 0 } else { columns[at - 1] + letters[at - 1].glyph.width }
 

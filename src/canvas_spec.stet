@@ -1,0 +1,85 @@
+// The terms in which the claims about a canvas are written. None of this is compiled.
+part of canvas
+
+pub spec fn Canvas.is_within(self, width: Int) -> Bool {
+  every row in @rows { row.size <= width }
+}
+
+// Says whether every row of a letter is clear of what's drawn, or overlaps it by one merging cell.
+pub spec fn Canvas.has_room(self, letters: [Letter], at: Size, column: Int) -> Bool {
+  every y in 0..letters[at].glyph.strips.size { @has_room_in_row(letters, at, y, column) }
+}
+
+spec fn Canvas.has_room_in_row(self, letters: [Letter], at: Size, y: Int, column: Int) -> Bool {
+  is_clear(@row(y - letters[at].font.ascent), letters[at].glyph.strips[y], letters, at, column)
+}
+
+spec fn is_clear(row: [Mark], strip: Strip, letters: [Letter], at: Size, column: Int) -> Bool {
+  strip.ink.is_empty()
+    or column + strip.indent >= row.size
+    or (column + strip.indent == row.size - 1 and may_merge(row, strip, letters, at))
+}
+
+spec fn may_merge(row: [Mark], strip: Strip, letters: [Letter], at: Size) -> Bool {
+  :stroke(owner, left) = mark_in(row, row.size - 1) else return false
+  :stroke(right) = strip.ink_at(strip.indent) else return false
+  owner < letters.size
+    and at < letters.size
+    and rules.merge(letters[owner].font.rules, left, right) is some(merged)
+    and rules.merge(letters[at].font.rules, left, right) == merged
+}
+
+// Returns what's in a cell. Levels count down from 0, which is just under the baseline.
+pub spec fn Canvas.mark(self, level: Int, x: Int) -> Mark {
+  y = @ascent + level
+  if 0 <= y < @rows.size { mark_in(@rows[y], x) } else { :blank }
+}
+
+spec fn mark_in(row: [Mark], x: Int) -> Mark {
+  if 0 <= x < row.size { row[x] } else { :blank }
+}
+
+spec fn is_strip_drawn(
+  before: [Mark],
+  strip: Strip,
+  after: [Mark],
+  letters: [Letter],
+  at: Size,
+  column: Int,
+) -> Bool {
+  every x: Int {
+    is_drawn_over(mark_in(before, x), strip.ink_at(x - column), mark_in(after, x), letters, at)
+  }
+}
+
+// Says whether drawing a letter's ink over the mark `before` may leave the mark `after`.
+pub spec fn is_drawn_over(
+  before: Mark,
+  ink: Ink,
+  after: Mark,
+  letters: [Letter],
+  at: Size,
+) -> Bool {
+  match ink {
+    :blank => after == before
+    :protected => before is :blank and after == :protected(at)
+    :stroke(right) => match before {
+      :blank => after == :stroke(at, right)
+      :stroke(owner, left) => after is :merged(merge)
+        and merge.left == owner
+        and merge.right == at
+        and merge.is_permitted(letters, left, right)
+      else => false
+    }
+  }
+}
+
+// Says whether both letters' fonts have these strokes merge as they did, and the right letter owns
+// the cell.
+pub spec fn Merge.is_permitted(self, letters: [Letter], left: Stroke, right: Stroke) -> Bool {
+  @left < letters.size
+    and @right < letters.size
+    and rules.merge(letters[@left].font.rules, left, right) == @stroke
+    and rules.merge(letters[@right].font.rules, left, right) == @stroke
+    and @owner == if @stroke == right or @stroke != left { @right } else { @left }
+}
