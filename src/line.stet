@@ -15,10 +15,11 @@ pub type Line {
 }
   claim @canvas.is_within(@width)
   claim @columns.size == @letters.size and is_faithful(@canvas, @letters, @columns)
+  claim are_in_order(@letters, @columns)
 
 // Returns a line with no letters, as high as the font.
 pub fn Line.empty(font: Font) -> Line {
-  claim result.width == 0
+  claim result.width == 0 and result.letters.is_empty()
 
   var canvas = Canvas.new()
   canvas.make_room(font)
@@ -28,10 +29,13 @@ pub fn Line.empty(font: Font) -> Line {
 // Returns a line of as many of the first letters as fit in the width.
 pub fn Line.fill(letters: [Letter], max_width: Size) -> Line {
   claim result.width <= max_width
+  claim result.letters.size <= letters.size
+    and identical(result.letters, letters[..result.letters.size])
+  claim if letters.size > 0 and letters[0].glyph.width <= max_width { result.letters.size > 0 }
 
   var canvas = Canvas.new(), columns = List<Size>(), width: Size = 0
   for at, letter in letters {
-    invariant is_faithful(canvas, letters, columns)
+    invariant is_faithful(canvas, letters, columns) and are_in_order(letters, columns)
     invariant columns.size == at and width <= max_width and canvas.is_within(width)
     invariant width == if at == 0 { 0 } else { columns[at - 1] + letters[at - 1].glyph.width }
 

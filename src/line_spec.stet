@@ -49,3 +49,18 @@ spec fn ink_of(at: Int, letters: [Letter], columns: [Size], level: Int, x: Int) 
     :blank
   }
 }
+
+// Each letter starts and ends to the right of the one before it, and shares no column with it if
+// either stands apart.
+spec fn are_in_order(letters: [Letter], columns: [Size]) -> Bool {
+  columns.size <= letters.size and every at in 1..columns.size {
+    previous = letters[at - 1].glyph
+    next = letters[at].glyph
+    previous_end = columns[at - 1] + previous.width
+    if previous.stands_apart or next.stands_apart {
+      columns[at] >= previous_end
+    } else {
+      columns[at] > columns[at - 1] and columns[at] + next.width > previous_end
+    }
+  }
+}

@@ -11,8 +11,13 @@ pub fn lines_of(letters: [Letter], max_width: Size, wrap: Wrap) -> List<Line>? {
     every line in lines { line.width <= max_width }
   }
 
+  // Wrapping drops only spaces and line breaks, and changes the order of nothing.
+  claim if result is some(lines) { identical(shown_on(lines), shown(letters)) }
+
   var lines = List<Line>(), start = 0
   while start < letters.size {
+    invariant 0 <= start and identical(shown_on(lines), shown(letters[..min(start, letters.size)]))
+
     rest = letters[start..]
     size = rest.find_where(letter => letter.kind is :line_break) else rest.size
     if size == 0 { lines.push(Line.empty(rest[0].font)) }
@@ -25,14 +30,22 @@ pub fn lines_of(letters: [Letter], max_width: Size, wrap: Wrap) -> List<Line>? {
 
 // Returns the lines of a text that has no line breaks of its own.
 fn paragraph_lines(letters: [Letter], max_width: Size, wrap: Wrap) -> List<Line>? {
+  claim if result is some(lines) { identical(shown_on(lines), shown(letters)) }
+
   var lines = List<Line>(), start = 0
   while start < letters.size {
+    invariant 0 <= start <= letters.size and identical(shown_on(lines), shown(letters[..start]))
+
     line = try first_line(letters[start..], max_width, wrap)
     start += line.letters.size
     lines.push(line)
 
     // The break takes the place of these spaces.
-    while start < letters.size and letters[start].kind is :space { start += 1 }
+    while start < letters.size and letters[start].kind is :space {
+      invariant 0 <= start <= letters.size and identical(shown_on(lines), shown(letters[..start]))
+
+      start += 1
+    }
   }
 
   lines
@@ -58,3 +71,9 @@ fn last_word_end(letters: [Letter], limit: Size) -> Size? {
 
   none
 }
+
+spec fn shown(letters: [Letter]) -> [Letter] {
+  letters.filter(letter => letter.kind is :ordinary | :missing)
+}
+
+spec fn shown_on(lines: [Line]) -> [Letter] { lines.flat_map(line => shown(line.letters)) }
