@@ -17,6 +17,7 @@ pub type Font {
   glyphs: Map<Text, Glyph>,
   substitute: Glyph,
 }
+  claim @substitute.has_strokes() and @substitute.stands_apart
 
 // Says why a letter was refused.
 pub data BadLetter { letter: Text, problem: LetterProblem }
@@ -65,6 +66,8 @@ pub fn Font.new(
 
 // Returns a glyph of one column, from a font's top to its baseline.
 fn column_of(ink: Ink, ascent: Ascent, descent: Size) -> Glyph {
+  claim if ink is :stroke(_) { result.has_strokes() }
+
   rows = List.filled_by(ascent + descent, y => List.filled(if y < ascent { 1 } else { 0 }, ink))
   Glyph.from_rows(rows) else panic("the ink isn't a plain blank")
 }

@@ -19,6 +19,10 @@ pub type Glyph {
 // Makes a glyph from its rows, top first, which may differ in length. Returns none if they have
 // only plain blanks, since such a glyph would vanish between its neighbors.
 pub fn Glyph.from_rows(rows: [List<Ink>]) -> Glyph? {
+  claim if result is some(glyph) {
+    glyph.has_strokes() == rows.any(row => row.any(ink => ink is :stroke(_)))
+  }
+
   margin = try rows.filter_map(row => row.find_where(ink => ink is not :blank)).min()
   var strips = List<Strip>(), width: Size = 0
   for row in rows {

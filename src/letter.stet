@@ -18,6 +18,9 @@ pub fn letters_of(text: Str, font: Font, span: Size) -> List<Letter> {
 }
 
 fn Letter.new(text: Str, font: Font, span: Size) -> Letter {
+  claim (result.kind is :missing) == not font.has(text)
+  claim if result.kind is :missing { result.glyph.has_strokes() and result.glyph.stands_apart }
+
   glyph = glyph_for(font, text)
     else return Letter { text, kind: :missing, glyph: substitute_in(font), font, span }
 
@@ -34,15 +37,18 @@ fn kind_of(text: Str) -> Kind {
 
 // Lists each missing letter once for each font that lacks it, in the text's order.
 pub fn missing_among(letters: [Letter]) -> List<Missing> {
-  var missing = Set<Missing>()
-  for letter in letters {
-    if letter.kind is :missing {
-      missing.add(Missing { letter: letter.text, font: letter.font.name })
-    }
+  claim every letter in letters {
+    if letter.kind is :missing { result.has(letter.report()) }
   }
 
-  missing.keys()
+  claim every entry in result {
+    letters.any(letter => letter.kind is :missing and letter.report() == entry)
+  }
+
+  Set.of(letters.filter(letter => letter.kind is :missing).map(letter => letter.report())).keys()
 }
+
+fn Letter.report(self) -> Missing { Missing { letter: @text, font: @font.name } }
 
 // Returns the letter's ink by its level, which is 0 just under the baseline, and its own column.
 pub spec fn Letter.ink(self, level: Int, x: Int) -> Ink {
