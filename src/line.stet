@@ -31,7 +31,7 @@ pub fn Line.fill(letters: [Letter], max_width: Size) -> Line {
   claim result.width <= max_width
   claim result.letters.size <= letters.size
     and identical(result.letters, letters[..result.letters.size])
-  claim if letters.size > 0 and letters[0].glyph.width <= max_width { result.letters.size > 0 }
+  claim (result.letters.size > 0) == (letters.size > 0 and letters[0].glyph.width <= max_width)
 
   var canvas = Canvas.new(), columns = List<Size>(), width: Size = 0
   for at, letter in letters {

@@ -11,6 +11,8 @@ pub fn lines_of(letters: [Letter], max_width: Size, wrap: Wrap) -> List<Line>? {
     every line in lines { line.width <= max_width }
   }
 
+  claim terminates
+
   // Wrapping drops only spaces and line breaks, and changes the order of nothing.
   claim if result is some(lines) { identical(shown_on(lines), shown(letters)) }
 
@@ -35,6 +37,7 @@ fn paragraph_lines(letters: [Letter], max_width: Size, wrap: Wrap) -> List<Line>
   var lines = List<Line>(), start = 0
   while start < letters.size {
     invariant 0 <= start <= letters.size and identical(shown_on(lines), shown(letters[..start]))
+    decreases letters.size - start
 
     line = try first_line(letters[start..], max_width, wrap)
     start += line.letters.size
@@ -53,6 +56,8 @@ fn paragraph_lines(letters: [Letter], max_width: Size, wrap: Wrap) -> List<Line>
 
 // Returns the longest line that fits and that ends where it may.
 fn first_line(letters: [Letter], max_width: Size, wrap: Wrap) -> Line? {
+  claim if letters.size > 0 and result is some(line) { line.letters.size > 0 }
+
   line = Line.fill(letters, max_width)
   count = line.letters.size
   if count == letters.size { return line }
