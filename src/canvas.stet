@@ -37,10 +37,6 @@ pub fn Canvas.closest_column(self, letters: [Letter], at: Size, limit: Size) -> 
 
   var column = limit
   for y, strip in letters[at].glyph.strips {
-    invariant column >= limit and every done in 0..y { @has_room_in_row(letters, at, done, column) }
-    invariant column == limit
-      or any done in 0..y { not @has_room_in_row(letters, at, done, column - 1) }
-
     if strip.ink.is_empty() { continue }
     row = @row(y - letters[at].font.ascent)
     overlap = if merge_of(row, strip, letters, at) is none { 0 } else { 1 }
@@ -108,8 +104,6 @@ pub fn Canvas.draw(edit self, letters: [Letter], at: Size, column: Size) {
 
   top = @ascent - letters[at].font.ascent
   for y, strip in letters[at].glyph.strips {
-    invariant @ascent == old @ascent and @rows.size == old @rows.size
-    invariant if (old self).is_within(end) { @is_within(end) }
     invariant every index in 0..@rows.size {
       if top <= index < top + y {
         is_strip_drawn(

@@ -18,6 +18,8 @@ pub fn lines_of(letters: [Letter], max_width: Size, wrap: Wrap) -> List<Line>? {
 
   var lines = List<Line>(), start = 0
   while start < letters.size {
+    // The prover can find this by itself, but only after a long search.
+    invariant every line in lines { line.width <= max_width }
     invariant 0 <= start and identical(shown_on(lines), shown(letters[..min(start, letters.size)]))
 
     rest = letters[start..]
@@ -32,6 +34,10 @@ pub fn lines_of(letters: [Letter], max_width: Size, wrap: Wrap) -> List<Line>? {
 
 // Returns the lines of a text that has no line breaks of its own.
 fn paragraph_lines(letters: [Letter], max_width: Size, wrap: Wrap) -> List<Line>? {
+  claim if result is some(lines) {
+    every line in lines { line.width <= max_width }
+  }
+
   claim if result is some(lines) { identical(shown_on(lines), shown(letters)) }
 
   var lines = List<Line>(), start = 0
