@@ -19,3 +19,20 @@
 5. Each stroke keeps its own letter's color, even where letters overlap.
 6. Letters sit as close as the rules allow, and on one baseline.
 7. I get the first of my preferred fonts that fits, wrapped between words.
+
+## Other rules that a user would notice
+- A cell that has merged takes no third stroke.
+- Nothing slides over or under a space or a substitute, even from a taller font.
+- The spaces that begin a paragraph count as part of its first word, so they're never dropped to
+  make it fit. Those that end it are kept if they all fit.
+- A line doesn't wrap at a no-break space, or where the style changes within a word.
+- White space that a font lacks, such as a tab, is drawn as its space and isn't reported. A font's
+  space is one column wide until you draw another.
+- A final `\n` adds no line, and empty text has no rows. An empty line is as high as its font.
+- A line is as high as the fonts on it, and lines have no gap between them.
+- A letter is what a person sees as one character, and both spellings of an accented letter match.
+  Case matters.
+- A missing letter doesn't make the next font be tried. It's reported once for each font's name.
+- The plain blanks at a letter's sides are dropped. A letter of only spaces keeps all of them.
+- A FIGlet font's two hardblanks never merge, and its blank letters count as missing. If its
+  baseline is outside its rows, its last row is used.
