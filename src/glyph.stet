@@ -13,7 +13,7 @@ pub type Glyph {
   pub readonly width: Size,
   // If this is true, neighbors share no column with the glyph, however tall or low they are.
   pub readonly stands_apart: Bool,
-}
+} where width >= 1
   claim every strip in @strips { strip.indent + strip.ink.size <= @width }
 
 // Makes a glyph from its rows, top first, which may differ in length. Returns none if they have

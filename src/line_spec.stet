@@ -57,10 +57,8 @@ spec fn are_in_order(letters: [Letter], columns: [Size]) -> Bool {
     previous = letters[at - 1].glyph
     next = letters[at].glyph
     previous_end = columns[at - 1] + previous.width
-    if previous.stands_apart or next.stands_apart {
-      columns[at] >= previous_end
-    } else {
-      columns[at] > columns[at - 1] and columns[at] + next.width > previous_end
-    }
+    columns[at] > columns[at - 1]
+      and columns[at] + next.width > previous_end
+      and if previous.stands_apart or next.stands_apart { columns[at] >= previous_end }
   }
 }
