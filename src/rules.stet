@@ -34,7 +34,9 @@ pub const classic: List<Rule> = [:equal, :underscore, :hierarchy, :opposite, :cr
 // Returns what two strokes become under the first rule that covers them, or none if no rule does.
 pub fn merge(rules: [Rule], left: Stroke, right: Stroke) -> Stroke? {
   claim (result is none) == rules.all(rule => rule.apply(left, right) is none)
-  claim if result is not none { rules.any(rule => rule.apply(left, right) == result) }
+  claim if rules.first_where(rule => rule.apply(left, right) is not none) is some(first) {
+    result == first.apply(left, right)
+  }
 
   for rule in rules {
     if rule.apply(left, right) is some(merged) { return merged }
