@@ -49,6 +49,9 @@ fn paragraph_lines(letters: [Letter], max_width: Size, wrap: Wrap) -> List<Line>
     start += line.letters.size
     lines.push(line)
 
+    // The spaces that begin a paragraph are part of its first word, so they're split and not lost.
+    if letters[start - 1].kind is :space { continue }
+
     // The break takes the place of these spaces.
     while start < letters.size and letters[start].kind is :space {
       invariant 0 <= start <= letters.size and identical(shown_on(lines), shown(letters[..start]))

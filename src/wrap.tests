@@ -36,6 +36,8 @@ test wrapped {
 
   "a bcdef g", 3, :anywhere           => "[a][bcd][ef][g]"
   "a bcd", 3, :anywhere               => "[a][bcd]"
+  "     ab", 2, :anywhere             => "[  ][  ][ a][b]"
+  "   ", 2, :anywhere                 => "[  ][ ]"
   "aW", 2, :anywhere                  => "too wide"
   "a", 0, :anywhere                   => "too wide"
 }

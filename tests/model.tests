@@ -162,7 +162,8 @@ fn paragraph_rows(shapes: [Shape], layout: Layout) -> List<Row> fails NoFit {
 
   end = longest else fail :too_wide
   var rest = shapes[end..]
-  while rest.first()?.key == :space { rest = rest[1..] }
+  follows_word = shapes[..end].any(shape => shape.key is not :space)
+  while follows_word and rest.first()?.key == :space { rest = rest[1..] }
   rows_of(slide(shapes[..end])) + paragraph_rows(rest, layout)
 }
 
