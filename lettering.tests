@@ -105,6 +105,15 @@ test "no rule merges a substitute away" {
   expect render([Span { text: "axa", style: () }], [font], Layout { width: 9 }).text() == "aa??aa"
 }
 
+test "no rule merges a visible space away" {
+  var font = Font.new("wide", 1, rules: [:overwrite])
+  font.add("a", ["aa"])
+  space = each(" ", "\t", "\u{a0}")
+  font.add(space, [".."])
+  spans = [Span { text: "a{space}a", style: () }]
+  expect render(spans, [font], Layout { width: 9 }).text() == "aa..aa"
+}
+
 fn aligned(text: Str, width: Size, align: Align) -> Text {
   plain(text, Layout { width, align }).text()
 }

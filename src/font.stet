@@ -83,7 +83,9 @@ pub fn Font.add(edit self, letter: Str, rows: [Str]) fails BadLetter {
   if unicode.grapheme_count(letter) != 1 { fail BadLetter { letter, problem: :not_one_letter } }
   if rows.size != @height() { fail BadLetter { letter, problem: :wrong_height(@height()) } }
   glyph = read_glyph(rows, @protected_blank) catch problem { fail BadLetter { letter, problem } }
-  @glyphs[unicode.nfc(letter)] = glyph
+
+  // Even a space that's drawn with strokes has to keep its words apart.
+  @glyphs[unicode.nfc(letter)] = if is_white_space(letter) { glyph.apart() } else { glyph }
   if letter is "\u{fffd}" | "?" { @substitute = @choose_substitute().apart() }
 }
 
