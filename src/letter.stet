@@ -9,7 +9,8 @@ pub type Kind = ordinary | missing | space | line_break
 // One letter of the text. `span` is the position of the span that it came from.
 pub data Letter { text: Str, kind: Kind, glyph: read Glyph, font: read Font, span: Size }
 
-// A letter that was drawn with a substitute, and the name of the font that lacks it.
+// A letter that was drawn with a substitute, and the name of the font that lacks it. The letter is
+// in normal form C, so both spellings of an accented letter make one entry.
 pub data Missing { letter: Text, font: Text }
 
 // Returns the text's letters as a person sees them, so an accent or a joined emoji isn't split.
@@ -45,10 +46,12 @@ pub fn missing_among(letters: [Letter]) -> List<Missing> {
     letters.any(letter => letter.kind is :missing and letter.report() == entry)
   }
 
+  claim result.all_distinct(entry => entry)
+
   Set.of(letters.filter(letter => letter.kind is :missing).map(letter => letter.report())).keys()
 }
 
-fn Letter.report(self) -> Missing { Missing { letter: @text, font: @font.name } }
+fn Letter.report(self) -> Missing { Missing { letter: unicode.nfc(@text), font: @font.name } }
 
 // Returns the letter's ink by its level, which is 0 just under the baseline, and its own column.
 pub spec fn Letter.ink(self, level: Int, x: Int) -> Ink {

@@ -25,3 +25,9 @@ test "a missing letter is listed once for each font" {
     Missing { letter: "x", font: "small" },
   ]
 }
+
+test "both spellings of a missing letter are listed as one" {
+  font = Font.new("small", 1)
+  expect missing_among(letters_of("e\u{301}\u{e9}", font, 0))
+    == [Missing { letter: "\u{e9}", font: "small" }]
+}
