@@ -14,19 +14,52 @@ pub type Glyph {
   // If this is true, neighbors share no column with the glyph, however tall or low they are.
   pub readonly stands_apart: Bool,
 } where width >= 1
-  claim every strip in @strips { strip.indent + strip.ink.size <= @width }
+  claim every strip in @strips {
+    strip.indent + strip.ink.size <= @width and strip.is_trimmed()
+  }
+
+  // Its first and last columns both have ink, so it takes no more room than it needs.
+  claim any strip in @strips { strip.ink.size > 0 and strip.indent == 0 }
+  claim any strip in @strips {
+    strip.ink.size > 0 and strip.indent + strip.ink.size == @width
+  }
 
 // Makes a glyph from its rows, top first, which may differ in length. Returns none if they have
 // only plain blanks, since such a glyph would vanish between its neighbors.
 pub fn Glyph.from_rows(rows: [List<Ink>]) -> Glyph? {
+  claim (result is none) == rows.all(row => row.all(ink => ink is :blank))
+  claim if result is some(glyph) { glyph.is_drawn_as(rows) }
   claim if result is some(glyph) {
     glyph.has_strokes() == rows.any(row => row.any(ink => ink is :stroke(_)))
+      and glyph.stands_apart == not glyph.has_strokes()
   }
 
   margin = try rows.filter_map(row => row.find_where(ink => ink is not :blank)).min()
   var strips = List<Strip>(), width: Size = 0
-  for row in rows {
+  prove every row in rows {
+    every x in 0..min(margin, row.size) { row[x] is :blank }
+  }
+
+  prove any row in rows { margin < row.size and row[margin] is not :blank }
+  for done, row in rows {
+    invariant strips.size == done
+    invariant every y in 0..done { strips[y].is_drawn_as(rows[y], margin) }
+    invariant every strip in strips {
+      strip.indent + strip.ink.size <= width and strip.is_trimmed()
+    }
+
+    invariant width == 0 or any strip in strips {
+      strip.ink.size > 0 and strip.indent + strip.ink.size == width
+    }
+
+    invariant every y in 0..done {
+      if margin < rows[y].size and rows[y][margin] is not :blank {
+        strips[y].ink.size > 0 and strips[y].indent == 0
+      }
+    }
+
     strip = trimmed(row[min(margin, row.size)..])
+    prove strip.is_drawn_as(row, margin)
     width = max(width, strip.indent + strip.ink.size)
     strips.push(strip)
   }
@@ -51,4 +84,20 @@ pub fn Glyph.apart(self) -> Glyph { Glyph { ..self, stands_apart: true } }
 
 pub spec fn Strip.ink_at(self, x: Int) -> Ink {
   if @indent <= x < @indent + @ink.size { @ink[x - @indent] } else { :blank }
+}
+
+spec fn Strip.is_trimmed(self) -> Bool {
+  @ink.size == 0 or (@ink[0] is not :blank and @ink[@ink.size - 1] is not :blank)
+}
+
+// Says whether the glyph has all of the rows' ink and no other, each piece in its place. The plain
+// blanks to the left of it all are left out.
+pub spec fn Glyph.is_drawn_as(self, rows: [List<Ink>]) -> Bool {
+  @strips.size == rows.size and any margin: Size {
+    every y in 0..rows.size { @strips[y].is_drawn_as(rows[y], margin) }
+  }
+}
+
+spec fn Strip.is_drawn_as(self, row: [Ink], margin: Int) -> Bool {
+  every x: Int { @ink_at(x - margin) == (row.get(x) else :blank) }
 }
