@@ -1,4 +1,6 @@
 // A font: its letters, where its baseline is, and the rules by which its letters merge.
+part font_spec
+
 import unicode
 import ./glyph { Glyph, Ink }
 import ./rules { Rule, Stroke }
@@ -79,6 +81,13 @@ pub fn Font.height(self) -> Int { @ascent + @descent }
 // "?", also stands in for the letters that the font lacks.
 pub fn Font.add(edit self, letter: Str, rows: [Str]) fails BadLetter {
   claim if fails { identical(self, old self) }
+  claim succeeds
+    == (unicode.grapheme_count(letter) == 1
+      and rows.size == @ascent + @descent
+      and are_drawable(rows, @protected_blank))
+  claim if succeeds {
+    @glyphs.get(unicode.nfc(letter)) is some(glyph) and is_written_as(glyph, rows, @protected_blank)
+  }
 
   if unicode.grapheme_count(letter) != 1 { fail BadLetter { letter, problem: :not_one_letter } }
   if rows.size != @height() { fail BadLetter { letter, problem: :wrong_height(@height()) } }
@@ -90,10 +99,46 @@ pub fn Font.add(edit self, letter: Str, rows: [Str]) fails BadLetter {
 }
 
 fn read_glyph(rows: [Str], protected_blank: Char) -> Glyph fails LetterProblem {
+  claim succeeds == are_drawable(rows, protected_blank)
+  claim if succeeds { is_written_as(result, rows, protected_blank) }
+
   width = rows.map(row => row.char_count()).max() else 0
-  drawn = rows.map(row => row.pad_end(width).char_list().map(c => read_ink(c, protected_blank)))
-  if Glyph.from_rows(drawn) is some(glyph) { return glyph }
-  Glyph.from_rows(drawn.map(row => row.map(_ => Ink.protected))) else fail :no_columns
+  prove every row in rows { chars_of(row).size <= width }
+  var drawn = List<List<Ink>>()
+  for row in rows { drawn.push(read_row(row, width, protected_blank)) }
+  prove every row in rows {
+    is_readable(row, protected_blank) and chars_of(row).size <= width
+  }
+
+  prove every y in 0..rows.size { drawn[y].size == width }
+  prove (width > 0) == rows.any(row => chars_of(row).size > 0)
+  if Glyph.from_rows(drawn) is some(glyph) {
+    prove not has_only_spaces(rows) or protected_blank == ' '
+    proof is_written_if_drawn(glyph, drawn, rows, protected_blank)
+    return glyph
+  }
+
+  prove has_only_spaces(rows)
+  gap = drawn.map(row => row.map(_ => Ink.protected))
+  glyph = Glyph.from_rows(gap) else fail :no_columns
+  proof is_written_if_drawn(glyph, gap, rows, protected_blank)
+  glyph
+}
+
+fn read_row(row: Str, width: Size, protected_blank: Char) -> List<Ink> fails LetterProblem {
+  proved require width >= chars_of(row).size
+
+  claim succeeds == is_readable(row, protected_blank)
+  claim if succeeds {
+    result.size == width and every x in 0..width {
+      stands_for(chars_of(row).get(x) else ' ', result[x], protected_blank)
+    }
+  }
+
+  chars = row.char_list()
+  var inks = List<Ink>()
+  for x in 0..width { inks.push(read_ink(chars.get(x) else ' ', protected_blank)) }
+  inks
 }
 
 fn read_ink(char: Char, protected_blank: Char) -> Ink fails LetterProblem {

@@ -1,0 +1,60 @@
+// What the rows given to `Font.add` mean. None of this is compiled.
+part of font
+
+// Says whether a glyph has all the ink that these rows describe and no other, each piece in its
+// place. The plain blanks to the left of it all are left out.
+pub spec fn is_written_as(glyph: Glyph, rows: [Str], protected_blank: Char) -> Bool {
+  glyph.strips.size == rows.size and any margin: Size {
+    every y in 0..rows.size {
+      every x: Int {
+        is_ink_at(glyph.strips[y].ink_at(x - margin), rows, y, x, protected_blank)
+      }
+    }
+  }
+}
+
+// Short rows are padded with spaces. If there are only spaces, they're all protected.
+spec fn is_ink_at(ink: Ink, rows: [Str], y: Int, x: Int, protected_blank: Char) -> Bool {
+  require 0 <= y < rows.size
+
+  if x < 0 or rows.all(row => x >= chars_of(row).size) { return ink is :blank }
+  if has_only_spaces(rows) { return ink is :protected }
+  stands_for(chars_of(rows[y]).get(x) else ' ', ink, protected_blank)
+}
+
+spec fn stands_for(char: Char, ink: Ink, protected_blank: Char) -> Bool {
+  match ink {
+    :protected => char == protected_blank
+    :blank => char != protected_blank and char == ' '
+    :stroke(stroke) => char != protected_blank and char == stroke
+  }
+}
+
+spec fn has_only_spaces(rows: [Str]) -> Bool {
+  every row in rows {
+    every char in chars_of(row) { char == ' ' }
+  }
+}
+
+spec fn are_drawable(rows: [Str], protected_blank: Char) -> Bool {
+  rows.any(row => chars_of(row).size > 0) and rows.all(row => is_readable(row, protected_blank))
+}
+
+spec fn is_readable(row: Str, protected_blank: Char) -> Bool {
+  every char in chars_of(row) {
+    char == protected_blank or char == ' ' or rules.is_stroke(char)
+  }
+}
+
+spec fn chars_of(row: Str) -> [Char] { row.chars.remaining() }
+
+proof fn is_written_if_drawn(glyph: Glyph, inks: [List<Ink>], rows: [Str], protected_blank: Char) {
+  require glyph.is_drawn_as(inks), inks.size == rows.size
+  require every y in 0..rows.size {
+    every x: Int {
+      is_ink_at(inks[y].get(x) else :blank, rows, y, x, protected_blank)
+    }
+  }
+
+  claim is_written_as(glyph, rows, protected_blank)
+}
