@@ -2,6 +2,7 @@
 part font_spec
 
 import unicode
+import unicode/forms
 import ./glyph { Glyph, Ink }
 import ./rules { Rule, Stroke }
 
@@ -20,6 +21,7 @@ pub type Font {
   substitute: Glyph,
 }
   claim @substitute.has_strokes() and @substitute.stands_apart
+  claim @glyphs.has(" ") and every key, _ in @glyphs { is_composed(key) }
 
 // Says why a letter was refused.
 pub data BadLetter { letter: Text, problem: LetterProblem }
@@ -86,21 +88,34 @@ pub fn Font.add(edit self, letter: Str, rows: [Str]) fails BadLetter {
       and rows.size == @ascent + @descent
       and are_drawable(rows, @protected_blank))
   claim if succeeds {
-    @glyphs.get(unicode.nfc(letter)) is some(glyph) and is_written_as(glyph, rows, @protected_blank)
+    @glyphs.get(unicode.nfc(letter)) is some(glyph)
+      and is_written_as(glyph, rows, @protected_blank)
+      and glyph.stands_apart == (is_white_space(letter) or not glyph.has_strokes())
   }
+
+  // The font's other letters stay as they were.
+  claim every other: Text {
+    other == unicode.nfc(letter) or identical(@glyphs.get(other), (old @glyphs).get(other))
+  }
+
+  claim identical(self, Font { ..old self, glyphs: @glyphs, substitute: @substitute })
 
   if unicode.grapheme_count(letter) != 1 { fail BadLetter { letter, problem: :not_one_letter } }
   if rows.size != @height() { fail BadLetter { letter, problem: :wrong_height(@height()) } }
   glyph = read_glyph(rows, @protected_blank) catch problem { fail BadLetter { letter, problem } }
 
+  key = unicode.nfc(letter)
+  proof nfc_is_composed(letter, key)
+
   // Even a space that's drawn with strokes has to keep its words apart.
-  @glyphs[unicode.nfc(letter)] = if is_white_space(letter) { glyph.apart() } else { glyph }
+  @glyphs[key] = if is_white_space(letter) { glyph.apart() } else { glyph }
   if letter is "\u{fffd}" | "?" { @substitute = @choose_substitute().apart() }
 }
 
 fn read_glyph(rows: [Str], protected_blank: Char) -> Glyph fails LetterProblem {
   claim succeeds == are_drawable(rows, protected_blank)
   claim if succeeds { is_written_as(result, rows, protected_blank) }
+  claim if succeeds { result.stands_apart == not result.has_strokes() }
 
   width = rows.map(row => row.char_count()).max() else 0
   prove every row in rows { chars_of(row).size <= width }
@@ -162,6 +177,17 @@ pub fn Font.has(self, letter: Str) -> Bool { glyph_for(self, letter) is not none
 // drawn as its space.
 pub fn glyph_for(font: Font, letter: Str) -> read Glyph? {
   from font
+  claim if unicode.nfc(letter) returns key {
+    identical(
+      result,
+      font.glyphs.get(key) else if is_white_space(letter) { font.glyphs.get(" ") } else { none },
+    )
+  } by {
+    unicode.utf8_round_trips_text(letter)
+    if is_utf8(unicode.nfc_spec(letter)) { unicode.utf8_round_trips_text(unicode.nfc_spec(letter)) }
+  }
+
+  claim if is_white_space(letter) { result is not none }
 
   if font.glyphs.get(letter) is some(glyph) { return glyph }
   if font.glyphs.get(unicode.nfc(letter)) is some(glyph) { return glyph }

@@ -58,3 +58,16 @@ proof fn is_written_if_drawn(glyph: Glyph, inks: [List<Ink>], rows: [Str], prote
 
   claim is_written_as(glyph, rows, protected_blank)
 }
+
+// Says whether a text is in normal form C.
+spec fn is_composed(text: Str) -> Bool { utf8_chars(unicode.nfc_spec(text)) == utf8_chars(text) }
+
+proof fn nfc_is_composed(text: Str, composed: Str) {
+  require is_utf8(text), is_utf8(composed), composed == unicode.nfc_spec(text)
+
+  claim is_composed(composed)
+
+  forms.form_matches_spec(:nfc, text)
+  forms.form_matches_spec(:nfc, composed)
+  forms.form_is_idempotent(:nfc, text)
+}
