@@ -8,7 +8,7 @@ pub module
 
 import ./src/banner
 import ./src/font
-import ./src/letter { Letter, letters_of, missing_among }
+import ./src/letter { Letter, letters_of, missing_among, split_into_letters }
 import ./src/rules
 import ./src/wrap
 
@@ -111,16 +111,46 @@ fn render_choice<Style: Owned + Copy>(
   choice: Size,
   layout: Layout,
 ) -> Banner<Style> fails NoFit {
-  var letters = List<Letter>()
-  for at, span in spans {
-    preferred = span.preferred(fonts)
-    letters.append(letters_of(span.text, preferred[min(choice, preferred.size - 1)], at))
-  }
-
+  letters = letters_for(spans, fonts, choice)
   lines = wrap.lines_of(letters, layout.width, layout.wrap) else fail :too_wide
   height = lines.sum(line => line.canvas.rows.size)
   if layout.height is some(max_height) and height > max_height { fail :too_tall(height) }
 
   rows = banner.paint(lines, spans.map(span => span.style), layout.width, layout.align)
   Banner { rows, choice, missing: missing_among(letters) }
+}
+
+// Returns the letters of all the spans, each in its span's font for this choice.
+fn letters_for<Style: Owned>(spans: [Span<Style>], fonts: [Font], choice: Size) -> List<Letter> {
+  claim every at, span in spans {
+    result.filter(letter => letter.span == at).map(letter => letter.text)
+      == split_into_letters(span.text)
+  }
+
+  claim every at in 1..result.size { result[at - 1].span <= result[at].span }
+  claim every letter in result {
+    spans.get(letter.span) is some(span)
+      and (if span.fonts.is_empty() { fonts } else { span.fonts }).first_items(choice + 1).last()
+        is some(font)
+      and letter.is_drawn_in(font)
+  }
+
+  var letters = List<Letter>()
+  for at, span in spans {
+    invariant every letter in letters { letter.span < at }
+    invariant every index in 1..letters.size { letters[index - 1].span <= letters[index].span }
+    invariant every done in 0..at {
+      letters.filter(letter => letter.span == done).map(letter => letter.text)
+        == split_into_letters(spans[done].text)
+    }
+
+    preferred = span.preferred(fonts)
+    added = letters_of(span.text, preferred[min(choice, preferred.size - 1)], at)
+    prove letters.filter(letter => letter.span == at).size == 0
+    prove identical(added.filter(letter => letter.span == at), added)
+    prove every done in 0..at { added.filter(letter => letter.span == done).size == 0 }
+    letters.append(added)
+  }
+
+  letters
 }

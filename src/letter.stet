@@ -13,14 +13,22 @@ pub data Letter { text: Str, kind: Kind, glyph: read Glyph, font: read Font, spa
 // in normal form C, so both spellings of an accented letter make one entry.
 pub data Missing { letter: Text, font: Text }
 
-// Returns the text's letters as a person sees them, so an accent or a joined emoji isn't split.
 pub fn letters_of(text: Str, font: Font, span: Size) -> List<Letter> {
-  unicode.graphemes(text).list().map(grapheme => Letter.new(grapheme, font, span))
+  claim result.map(letter => letter.text) == split_into_letters(text)
+  claim every letter in result { letter.is_drawn_in(font) and letter.span == span }
+
+  split_into_letters(text).map(grapheme => Letter.new(grapheme, font, span))
+}
+
+// Returns the text's letters as a person sees them, so an accent or a joined emoji isn't split.
+pub fn split_into_letters(text: Str) -> List<Str> {
+  tested claim result.flat_map(letter => letter.bytes) == text.bytes
+
+  unicode.graphemes(text).list()
 }
 
 fn Letter.new(text: Str, font: Font, span: Size) -> Letter {
-  claim (result.kind is :missing) == not font.has(text)
-  claim if result.kind is :missing { result.glyph.has_strokes() and result.glyph.stands_apart }
+  claim result.text == text and result.span == span and result.is_drawn_in(font)
 
   glyph = glyph_for(font, text)
     else return Letter { text, kind: :missing, glyph: substitute_in(font), font, span }
@@ -52,6 +60,18 @@ pub fn missing_among(letters: [Letter]) -> List<Missing> {
 }
 
 fn Letter.report(self) -> Missing { Missing { letter: unicode.nfc(@text), font: @font.name } }
+
+// Says whether the letter has this font's glyph for it. If there's none, it has to count as
+// missing, and have a visible substitute that no neighbor may overlap.
+pub spec fn Letter.is_drawn_in(self, font: Font) -> Bool {
+  identical(@font, font) and match glyph_for(font, @text) {
+    some(glyph) => @kind is not :missing and identical(@glyph, glyph)
+    none => @kind is :missing
+      and identical(@glyph, substitute_in(font))
+      and @glyph.has_strokes()
+      and @glyph.stands_apart
+  }
+}
 
 // Returns the letter's ink by its level, which is 0 just under the baseline, and its own column.
 pub spec fn Letter.ink(self, level: Int, x: Int) -> Ink {
