@@ -20,6 +20,7 @@ pub type Canvas {
   // How many of the rows are on or above the baseline.
   pub readonly ascent: Size,
 }
+  claim every row in @rows { row.size == 0 or row[row.size - 1] is not :blank }
 
 pub fn Canvas.new() -> Canvas { Canvas { rows: [], ascent: 0 } }
 
@@ -67,7 +68,8 @@ fn merge_of(row: [Mark], strip: Strip, letters: [Letter], at: Size) -> Merge? {
 
 // Adds empty rows until the canvas is as high and as deep as the font.
 pub fn Canvas.make_room(edit self, font: Font) {
-  claim @ascent >= font.ascent and @rows.size - @ascent >= font.descent
+  claim @ascent == max(old @ascent, font.ascent)
+    and @descent() == max((old self).descent(), font.descent)
   claim every level: Int { @row(level) == (old self).row(level) }
   claim every width: Size {
     if (old self).is_within(width) { @is_within(width) }
@@ -89,6 +91,7 @@ pub fn Canvas.draw(edit self, letters: [Letter], at: Size, column: Size) {
 
   spec end = column + letters[at].glyph.width
 
+  claim @ascent == old @ascent and @rows.size == old @rows.size
   claim if (old self).is_within(end) { @is_within(end) }
   claim every level: Int {
     every x: Int {

@@ -5,6 +5,8 @@ pub spec fn Canvas.is_within(self, width: Int) -> Bool {
   every row in @rows { row.size <= width }
 }
 
+pub spec fn Canvas.descent(self) -> Int { @rows.size - @ascent }
+
 // Says whether every row of a letter is clear of what's drawn, or overlaps it by one merging cell.
 pub spec fn Canvas.has_room(self, letters: [Letter], at: Size, column: Int) -> Bool {
   every y in 0..letters[at].glyph.strips.size { @has_room_in_row(letters, at, y, column) }
@@ -82,4 +84,71 @@ pub spec fn Merge.is_permitted(self, letters: [Letter], left: Stroke, right: Str
     and rules.merge(letters[@left].font.rules, left, right) == @stroke
     and rules.merge(letters[@right].font.rules, left, right) == @stroke
     and @owner == if @stroke == right or @stroke != left { @right } else { @left }
+}
+
+// Says whether a letter's ink can slide to a cell from the right, and then stay there.
+pub spec fn Canvas.is_open(
+  self,
+  letters: [Letter],
+  at: Size,
+  ink: Ink,
+  level: Int,
+  x: Int,
+) -> Bool {
+  require at < letters.size
+
+  (every later: Int { later <= x or @mark(level, later) is :blank }) and match @mark(level, x) {
+    :blank => true
+    :stroke(owner, left) => owner < letters.size
+      and ink is :stroke(right)
+      and letters[owner].merged(letters[at], left, right) is not none
+    else => false
+  }
+}
+
+// Looking at just the ends of the rows is the same as looking at every cell.
+pub proof fn room_is_open_cells(canvas: Canvas, letters: [Letter], at: Size, column: Size) {
+  require at < letters.size
+
+  spec letter = letters[at]
+  claim canvas.has_room(letters, at, column) == every y, strip in letter.glyph.strips {
+    every x in 0..letter.glyph.width {
+      strip.ink_at(x) is :blank
+        or canvas.is_open(letters, at, strip.ink_at(x), y - letter.font.ascent, column + x)
+    }
+  }
+
+  prove every y in 0..letter.glyph.strips.size {
+    canvas.has_room_in_row(letters, at, y, column) == every x in 0..letter.glyph.width {
+      letter.glyph.strips[y].ink_at(x) is :blank
+        or canvas.is_open(
+          letters,
+          at,
+          letter.glyph.strips[y].ink_at(x),
+          y - letter.font.ascent,
+          column + x,
+        )
+    }
+  } by {
+    row_is_open_cells(canvas, letters, at, y, column)
+  }
+}
+
+proof fn row_is_open_cells(canvas: Canvas, letters: [Letter], at: Size, y: Size, column: Size) {
+  require at < letters.size, y < letters[at].glyph.strips.size
+
+  spec strip = letters[at].glyph.strips[y]
+  spec level = y - letters[at].font.ascent
+  claim canvas.has_room_in_row(letters, at, y, column) == every x in 0..letters[at].glyph.width {
+    strip.ink_at(x) is :blank or canvas.is_open(letters, at, strip.ink_at(x), level, column + x)
+  }
+
+  row = canvas.row(level)
+  prove every x: Int { canvas.mark(level, x) == mark_in(row, x) }
+  if row.size > 0 { prove canvas.mark(level, row.size - 1) is not :blank }
+  if strip.ink.size > 0 {
+    prove strip.ink_at(strip.indent) is not :blank
+    prove canvas.has_room_in_row(letters, at, y, column)
+      == canvas.is_open(letters, at, strip.ink_at(strip.indent), level, column + strip.indent)
+  }
 }

@@ -2,6 +2,7 @@
 import unicode
 import ./font { Font, glyph_for, is_white_space, substitute_in }
 import ./glyph { Glyph, Ink }
+import ./rules { Stroke }
 
 // A line may wrap at a `space`. A `missing` letter has its font's substitute as its glyph.
 pub type Kind = ordinary | missing | space | line_break
@@ -77,4 +78,10 @@ pub spec fn Letter.is_drawn_in(self, font: Font) -> Bool {
 pub spec fn Letter.ink(self, level: Int, x: Int) -> Ink {
   y = @font.ascent + level
   if 0 <= y < @glyph.strips.size { @glyph.strips[y].ink_at(x) } else { :blank }
+}
+
+// Returns what a stroke of this letter and one of a later letter become, if both fonts agree.
+pub spec fn Letter.merged(self, later: Letter, left: Stroke, right: Stroke) -> Stroke? {
+  merged = rules.merge(@font.rules, left, right)
+  if rules.merge(later.font.rules, left, right) == merged { merged } else { none }
 }

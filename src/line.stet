@@ -1,10 +1,11 @@
 // Sets letters on one line, sliding each as close as it may come to those before it.
 part line_spec
 
-import ./canvas { Canvas, Mark }
+import ./canvas { Canvas, Mark, room_is_open_cells }
 import ./font { Font }
 import ./glyph { Glyph, Ink }
 import ./letter { Letter }
+import ./plan { Plan, columns_of, empty_plan, plan_of, width_of }
 
 pub type Line {
   pub readonly letters: [Letter],
@@ -17,9 +18,12 @@ pub type Line {
   claim @columns.size == @letters.size and is_faithful(@canvas, @letters, @columns)
   claim are_in_order(@letters, @columns)
 
+  // Each letter is as far left as it may be.
+  claim @columns == columns_of(@letters) and @width == width_of(@letters)
+
 // Returns a line with no letters, as high as the font.
 pub fn Line.empty(font: Font) -> Line {
-  claim result.width == 0 and result.letters.is_empty()
+  claim result.width == 0 and identical(result.plan(), empty_plan(font))
 
   var canvas = Canvas.new()
   canvas.make_room(font)
@@ -31,6 +35,22 @@ pub fn Line.fill(letters: [Letter], max_width: Size) -> Line {
   claim result.width <= max_width
   claim result.letters.size <= letters.size
     and identical(result.letters, letters[..result.letters.size])
+  claim identical(result.plan(), plan_of(result.letters))
+  claim every count in 0..=letters.size {
+    (count <= result.letters.size) == (width_of(letters[..count]) <= max_width)
+  } by {
+    if count <= result.letters.size {
+      plan.width_grows(result.letters, count)
+      prove identical(result.letters[..count], letters[..count])
+    } else {
+      plan.width_grows(letters[..count], result.letters.size + 1)
+      prove identical(
+        letters[..count][..result.letters.size + 1],
+        letters[..result.letters.size + 1],
+      )
+    }
+  }
+
   claim (result.letters.size > 0) == (letters.size > 0 and letters[0].glyph.width <= max_width)
 
   var canvas = Canvas.new(), columns = List<Size>(), width: Size = 0
@@ -38,6 +58,9 @@ pub fn Line.fill(letters: [Letter], max_width: Size) -> Line {
     invariant is_faithful(canvas, letters, columns) and are_in_order(letters, columns)
     invariant columns.size == at and width <= max_width and canvas.is_within(width)
     invariant width == if at == 0 { 0 } else { columns[at - 1] + letters[at - 1].glyph.width }
+    invariant columns == columns_of(letters[..at]) and width == width_of(letters[..at])
+    invariant canvas.ascent == plan_of(letters[..at]).ascent
+      and canvas.descent() == plan_of(letters[..at]).descent
 
     limit = if at == 0 {
       0
@@ -46,6 +69,10 @@ pub fn Line.fill(letters: [Letter], max_width: Size) -> Line {
     }
 
     column = canvas.closest_column(letters, at, limit)
+    proof closest_is_leftmost(canvas, letters, columns, limit, column)
+    prove identical(letters[..at + 1][..at], letters[..at])
+    prove columns_of(letters[..at + 1]) == columns + [column]
+    prove width_of(letters[..at + 1]) == column + letter.glyph.width
     if column > max_width - letter.glyph.width { break }
 
     canvas.make_room(letter.font)

@@ -50,15 +50,108 @@ spec fn ink_of(at: Int, letters: [Letter], columns: [Size], level: Int, x: Int) 
   }
 }
 
-// Each letter starts and ends to the right of the one before it, and shares no column with it if
-// either stands apart.
 spec fn are_in_order(letters: [Letter], columns: [Size]) -> Bool {
   columns.size <= letters.size and every at in 1..columns.size {
-    previous = letters[at - 1].glyph
-    next = letters[at].glyph
-    previous_end = columns[at - 1] + previous.width
-    columns[at] > columns[at - 1]
-      and columns[at] + next.width > previous_end
-      and if previous.stands_apart or next.stands_apart { columns[at] >= previous_end }
+    plan.is_in_order(letters[at - 1].glyph, columns[at - 1], letters[at].glyph, columns[at])
   }
+}
+
+pub spec fn Line.plan(self) -> Plan {
+  Plan { letters: @letters, ascent: @canvas.ascent, descent: @canvas.descent() }
+}
+
+// The column that the canvas finds for the next letter is the one that the letters' ink calls for.
+proof fn closest_is_leftmost(
+  canvas: Canvas,
+  letters: [Letter],
+  columns: [Size],
+  limit: Size,
+  column: Size,
+) {
+  spec at = columns.size
+
+  require at < letters.size, is_faithful(canvas, letters, columns)
+  require canvas.is_within(plan.end_of(letters[..at], columns))
+  require limit
+    == if at == 0 {
+      0
+    } else {
+      first_column_after(letters[at - 1].glyph, columns[at - 1], letters[at].glyph)
+    }
+
+  require column >= limit and canvas.has_room(letters, at, column)
+  require every earlier in limit..column { not canvas.has_room(letters, at, earlier) }
+
+  claim column == plan.leftmost_column(letters[..at], columns, letters[at])
+
+  end = plan.end_of(letters[..at], columns)
+  prove limit <= end
+  prove canvas.has_room(letters, at, end)
+  prove column <= end
+  if at > 0 {
+    prove every tried in 0..=column {
+      plan.may_follow(letters[..at], columns, letters[at], tried) == (tried == column)
+    } by {
+      room_is_reach(canvas, letters, columns, tried)
+    }
+
+    prove if column < end { range_list(0, end)[column] == column }
+  }
+
+  unfold plan.leftmost_column(letters[..at], columns, letters[at])
+}
+
+proof fn room_is_reach(canvas: Canvas, letters: [Letter], columns: [Size], column: Size) {
+  spec at = columns.size
+
+  require 0 < at < letters.size, is_faithful(canvas, letters, columns)
+
+  claim plan.may_follow(letters[..at], columns, letters[at], column)
+    == (plan.is_in_order(letters[at - 1].glyph, columns[at - 1], letters[at].glyph, column)
+      and canvas.has_room(letters, at, column))
+
+  room_is_open_cells(canvas, letters, at, column)
+  next = letters[at]
+  prove every y, strip in next.glyph.strips {
+    every x in 0..next.glyph.width {
+      canvas.is_open(letters, at, strip.ink_at(x), y - next.font.ascent, column + x)
+        == plan.can_reach(
+          letters[..at],
+          columns,
+          next,
+          strip.ink_at(x),
+          y - next.font.ascent,
+          column + x,
+        )
+    }
+  } by {
+    open_is_reach(canvas, letters, columns, strip.ink_at(x), y - next.font.ascent, column + x)
+  }
+}
+
+proof fn open_is_reach(
+  canvas: Canvas,
+  letters: [Letter],
+  columns: [Size],
+  ink: Ink,
+  level: Int,
+  x: Int,
+) {
+  spec at = columns.size
+
+  require at < letters.size, is_faithful(canvas, letters, columns)
+  require Int.min_value() <= level <= Int.max_value(), Int.min_value() <= x <= Int.max_value()
+
+  claim canvas.is_open(letters, at, ink, level, x)
+    == plan.can_reach(letters[..at], columns, letters[at], ink, level, x)
+
+  prove every later: Int {
+    (canvas.mark(level, later) is :blank) == every earlier in 0..at {
+      letters[earlier].ink(level, later - columns[earlier]) is :blank
+    }
+  } by {
+    prove accounts_for_all_ink(canvas.mark(level, later), letters, columns, level, later)
+  }
+
+  prove accounts_for_all_ink(canvas.mark(level, x), letters, columns, level, x)
 }

@@ -1,0 +1,122 @@
+// Says where the letters of a line belong, going only by their ink and their fonts. It's written to
+// be plainly right, and the code is proved to agree with it. None of this is compiled.
+import ./font { Font }
+import ./glyph { Glyph, Ink }
+import ./letter { Letter }
+
+// What's on one line, and how many rows it has down to the baseline and below it.
+pub spec data Plan { letters: [Letter], ascent: Int, descent: Int }
+
+// A line is as high and as deep as the fonts on it.
+pub spec fn plan_of(letters: [Letter]) -> Plan {
+  claim identical(result.letters, letters)
+
+  last = letters.last() else return Plan { letters, ascent: 0, descent: 0 }
+  before = plan_of(letters[..letters.size - 1])
+  Plan {
+    letters,
+    ascent: max(before.ascent, last.font.ascent),
+    descent: max(before.descent, last.font.descent),
+  }
+}
+
+pub spec fn empty_plan(font: Font) -> Plan {
+  Plan { letters: [], ascent: font.ascent, descent: font.descent }
+}
+
+pub spec fn width_of(letters: [Letter]) -> Int { end_of(letters, columns_of(letters)) }
+
+// Returns the column where each letter starts, which is the leftmost one that it may have.
+pub spec fn columns_of(letters: [Letter]) -> [Int] {
+  claim result.size == letters.size
+
+  next = letters.last() else return []
+  before = letters[..letters.size - 1]
+  columns = columns_of(before)
+  columns + [leftmost_column(before, columns, next)]
+}
+
+pub spec fn leftmost_column(letters: [Letter], columns: [Int], next: Letter) -> Int {
+  opaque
+
+  require columns.size == letters.size
+
+  end = end_of(letters, columns)
+  range_list(0, end).find_where(column => may_follow(letters, columns, next, column)) else end
+}
+
+pub spec fn end_of(letters: [Letter], columns: [Int]) -> Int {
+  require columns.size == letters.size
+
+  last = letters.last() else return 0
+  columns[columns.size - 1] + last.glyph.width
+}
+
+// Says whether the next letter may start at a column, after letters that start at `columns`.
+pub spec fn may_follow(letters: [Letter], columns: [Int], next: Letter, column: Int) -> Bool {
+  require columns.size == letters.size
+
+  last = letters.last() else return true
+  is_in_order(last.glyph, columns[columns.size - 1], next.glyph, column)
+    and every y, strip in next.glyph.strips {
+      every x in 0..next.glyph.width {
+        strip.ink_at(x) is :blank
+          or can_reach(letters, columns, next, strip.ink_at(x), y - next.font.ascent, column + x)
+      }
+    }
+}
+
+// A letter starts and ends to the right of the one before it, and shares no column with it if
+// either stands apart.
+pub spec fn is_in_order(previous: Glyph, previous_column: Int, next: Glyph, column: Int) -> Bool {
+  previous_end = previous_column + previous.width
+  column > previous_column
+    and column + next.width > previous_end
+    and if previous.stands_apart or next.stands_apart { column >= previous_end }
+}
+
+// Ink that slides in from the right passes through no other ink. It may stop on one other letter's
+// stroke, if it merges with that.
+pub spec fn can_reach(
+  letters: [Letter],
+  columns: [Int],
+  next: Letter,
+  ink: Ink,
+  level: Int,
+  x: Int,
+) -> Bool {
+  require columns.size == letters.size
+
+  every at, letter in letters {
+    (every later: Int {
+      later <= x or letter.ink(level, later - columns[at]) is :blank
+    })
+      and match letter.ink(level, x - columns[at]) {
+        :blank => true
+        :protected => false
+        :stroke(left) => ink is :stroke(right)
+          and letter.merged(next, left, right) is not none
+          and every other in 0..letters.size {
+            other == at or letters[other].ink(level, x - columns[other]) is :blank
+          }
+      }
+  }
+}
+
+// Adding letters never makes a line narrower.
+pub proof fn width_grows(letters: [Letter], count: Int) {
+  require 0 <= count <= letters.size
+  decreases letters.size
+
+  claim width_of(letters[..count]) <= width_of(letters)
+
+  if count < letters.size {
+    before = letters[..letters.size - 1]
+    width_grows(before, count)
+    prove identical(before[..count], letters[..count])
+    unfold leftmost_column(before, columns_of(before), letters[letters.size - 1])
+    prove width_of(before) <= width_of(letters)
+  } else {
+    prove identical(letters[..count], letters)
+  }
+}
