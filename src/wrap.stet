@@ -1,5 +1,5 @@
 // Breaks a text into lines that fit a width.
-part wrap_spec
+part wrap_laws, wrap_spec
 
 import ./letter { Letter }
 import ./line { Line }
@@ -19,6 +19,17 @@ pub fn lines_of(letters: [Letter], max_width: Size, wrap: Wrap) -> List<Line>? {
 
   // Wrapping drops only spaces and line breaks, and changes the order of nothing.
   claim if result is some(lines) { identical(shown_on(lines), shown(letters)) }
+
+  // No word is split or joined to another, and with `nowhere`, no paragraph is changed at all.
+  claim if wrap is not :anywhere and result is some(lines) {
+    identical(pieces_on(plans_in(lines), wrap), pieces_of(letters, wrap))
+  } by {
+    pieces_stay_whole(letters, max_width, wrap)
+  }
+
+  claim if result is none { is_too_wide(letters, max_width, wrap) } by {
+    only_too_wide_is_refused(letters, max_width, wrap)
+  }
 
   var lines = List<Line>(), start = 0
   while start < letters.size {
