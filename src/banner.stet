@@ -1,7 +1,10 @@
 // The finished banner: rows of characters in the caller's own styles.
+part banner_spec
+
 import ./letter { Missing }
 import ./canvas { Mark }
-import ./line { Line }
+import ./line { Line, marks_have_planned_looks, plans_in }
+import ./plan { Look, Plan, look_at, width_of }
 
 pub type Align = left | center | right
 
@@ -59,11 +62,26 @@ pub fn paint<Style: Owned + Copy>(
 ) -> List<List<Cell<Style>>> {
   claim every row in result { row.size <= width }
   claim result.size == lines.sum(line => line.canvas.rows.size)
+  claim shows(result, plans_in(lines), styles, width, align)
 
   var rows = List<List<Cell<Style>>>()
-  for line in lines {
+  for done, line in lines {
+    invariant shows(rows, plans_in(lines[..done]), styles, width, align)
+
     indent = align.indent(width - line.width)
-    for row in line.canvas.rows { rows.push(paint_row(row, indent, line, styles)) }
+    spec above = rows
+    for y, row in line.canvas.rows {
+      invariant rows.size == above.size + y and identical(rows[..above.size], above)
+      invariant every at in 0..y {
+        is_painted(rows[above.size + at], line.canvas.rows[at], line, styles, indent)
+      }
+
+      rows.push(paint_row(row, indent, line, styles))
+    }
+
+    proof painted_rows_show_line(rows[above.size..], line, styles, indent)
+    prove indent == margin_of(line.plan(), width, align)
+    prove identical(plans_in(lines[..done + 1])[..done], plans_in(lines[..done]))
   }
 
   rows
@@ -83,6 +101,8 @@ fn paint_row<Style: Owned + Copy>(
   line: Line,
   styles: [Style],
 ) -> List<Cell<Style>> {
+  claim is_painted(result, marks, line, styles, indent)
+
   if marks.is_empty() { return [] }
   List.filled(indent, cell_of(:blank, line, styles))
     + marks.map(mark => cell_of(mark, line, styles))

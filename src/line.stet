@@ -5,7 +5,7 @@ import ./canvas { Canvas, Mark, room_is_open_cells }
 import ./font { Font }
 import ./glyph { Glyph, Ink }
 import ./letter { Letter }
-import ./plan { Plan, columns_of, empty_plan, plan_of, width_of }
+import ./plan { Look, Plan, columns_of, empty_plan, plan_of, width_of }
 
 pub type Line {
   pub readonly letters: [Letter],

@@ -60,6 +60,63 @@ pub spec fn Line.plan(self) -> Plan {
   Plan { letters: @letters, ascent: @canvas.ascent, descent: @canvas.descent() }
 }
 
+pub spec fn plans_in(lines: [Line]) -> [Plan] { lines.map(line => line.plan()) }
+
+pub spec fn Line.look_of(self, mark: Mark) -> Look {
+  (char, owner) = match mark {
+    :blank => return :blank
+    :protected(owner) => (Char(' '), owner)
+    :stroke(owner, stroke) => (Char(stroke), owner)
+    :merged(merge) => (Char(merge.stroke), merge.owner)
+  }
+
+  letter = @letters.get(owner) else return :forbidden
+  :inked(char, letter.span)
+}
+
+pub proof fn marks_have_planned_looks(line: Line, level: Int, x: Int) {
+  require Int.min_value() <= level <= Int.max_value(), Int.min_value() <= x <= Int.max_value()
+
+  claim line.look_of(line.canvas.mark(level, x)) == plan.look_at(line.letters, level, x)
+
+  mark = line.canvas.mark(level, x)
+  prove accounts_for_all_ink(mark, line.letters, line.columns, level, x)
+  prove every at in 0..line.letters.size {
+    plan.ink_at(line.letters, at, level, x) == ink_of(at, line.letters, line.columns, level, x)
+  }
+
+  named_letters_ink(mark, line.letters, line.letters.size, level, x)
+  unfold plan.look_at(line.letters, level, x)
+}
+
+proof fn named_letters_ink(mark: Mark, letters: [Letter], count: Int, level: Int, x: Int) {
+  require count >= 0,
+    mark is not :merged(_) or (mark is :merged(merge) and merge.left < merge.right)
+  require every at in 0..count {
+    names(mark, at) == (plan.ink_at(letters, at, level, x) is not :blank)
+  }
+
+  decreases count
+
+  claim plan.inking(letters, count, level, x) == named_before(mark, count)
+
+  if count > 0 { named_letters_ink(mark, letters, count - 1, level, x) }
+}
+
+spec fn named_before(mark: Mark, count: Int) -> [Int] {
+  match mark {
+    :blank => []
+    :protected(owner) | :stroke(owner, _) => if owner < count { [owner] } else { [] }
+    :merged(merge) => if merge.right < count {
+      [merge.left, merge.right]
+    } else if merge.left < count {
+      [merge.left]
+    } else {
+      []
+    }
+  }
+}
+
 // The column that the canvas finds for the next letter is the one that the letters' ink calls for.
 proof fn closest_is_leftmost(
   canvas: Canvas,

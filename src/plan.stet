@@ -7,6 +7,8 @@ import ./letter { Letter }
 // What's on one line, and how many rows it has down to the baseline and below it.
 pub spec data Plan { letters: [Letter], ascent: Int, descent: Int }
 
+pub spec fn Plan.height(self) -> Int { @ascent + @descent }
+
 // A line is as high and as deep as the fonts on it.
 pub spec fn plan_of(letters: [Letter]) -> Plan {
   claim identical(result.letters, letters)
@@ -101,6 +103,42 @@ pub spec fn can_reach(
           }
       }
   }
+}
+
+// What a cell has to show. `inked` has the character, and the span whose style it takes. No cell
+// can show `forbidden`, which is for ink that may not share one.
+pub spec type Look = blank | inked(Char, Int) | forbidden
+
+// Returns the look of a cell. Levels count down from 0, which is just under the baseline.
+pub spec fn look_at(letters: [Letter], level: Int, x: Int) -> Look {
+  opaque
+
+  match inking(letters, letters.size, level, x) {
+    [] => :blank
+    [only] => match ink_at(letters, only, level, x) {
+      :stroke(stroke) => :inked(stroke, letters[only].span)
+      else => :inked(' ', letters[only].span)
+    }
+    [first, second] => {
+      :stroke(left) = ink_at(letters, first, level, x) else return :forbidden
+      :stroke(right) = ink_at(letters, second, level, x) else return :forbidden
+      merged = letters[first].merged(letters[second], left, right) else return :forbidden
+      :inked(merged, letters[if merged == left and merged != right { first } else { second }].span)
+    }
+    else => :forbidden
+  }
+}
+
+// Returns the positions of those of the first `count` letters that have ink in a cell.
+pub spec fn inking(letters: [Letter], count: Int, level: Int, x: Int) -> [Int] {
+  claim every at in result { 0 <= at < letters.size }
+
+  range_list(0, count).filter(at => ink_at(letters, at, level, x) is not :blank)
+}
+
+pub spec fn ink_at(letters: [Letter], at: Int, level: Int, x: Int) -> Ink {
+  letter = letters.get(at) else return :blank
+  letter.ink(level, x - columns_of(letters)[at])
 }
 
 // Adding letters never makes a line narrower.

@@ -2,7 +2,7 @@
 part wrap_laws, wrap_spec
 
 import ./letter { Letter }
-import ./line { Line }
+import ./line { Line, plans_in }
 import ./plan { Plan, empty_plan, plan_of, width_of }
 
 // Where a line may wrap. With `anywhere`, a word is split only if it's too wide for a whole line.

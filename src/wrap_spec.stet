@@ -80,8 +80,6 @@ spec fn next_start(letters: [Letter], end: Int) -> Int {
 
 spec fn followed_by(first: [Plan], rest: [Plan]?) -> [Plan]? { first + try rest }
 
-pub spec fn plans_in(lines: [Line]) -> [Plan] { lines.map(line => line.plan()) }
-
 spec fn is_as_planned(found: List<Line>?, plans: [Plan]?) -> Bool {
   lines = found else return plans is none
   plans is some(planned) and identical(plans_in(lines), planned)
