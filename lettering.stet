@@ -6,9 +6,13 @@
 
 pub module
 
+part lettering_spec
+
 import ./src/banner
 import ./src/font
-import ./src/letter { Letter, letters_of, missing_among, split_into_letters }
+import ./src/letter { Letter, letters_of, lists_missing, missing_among, split_into_letters }
+import ./src/line { Line, plans_in }
+import ./src/plan { Plan }
 import ./src/rules
 import ./src/wrap
 
@@ -70,16 +74,32 @@ pub fn render<Style: Owned + Copy>(
 
   claim if succeeds and layout.height is some(max_height) { result.rows.size <= max_height }
 
-  // The fonts that were used fit, and none that were preferred to them do.
-  claim if succeeds { fits(spans, fonts, result.choice, layout) }
+  // The rows show every letter's ink in its span's style, and nothing else. Strokes share a cell
+  // only by a rule, and `missing` lists just the letters that are drawn with a substitute.
   claim if succeeds {
-    every earlier in 0..result.choice { not fits(spans, fonts, earlier, layout) }
+    is_banner_of(result, letters_for(spans, fonts, result.choice), spans, layout)
   }
 
-  // It fails only if a span has no font, or if no choice fits.
-  claim if fails {
-    spans.any(span => span.fonts.is_empty() and fonts.is_empty()) or every span in spans {
-      every choice in 0..span.preferred(fonts).size { not fits(spans, fonts, choice, layout) }
+  // The fonts that were used fit, and none that were preferred to them do.
+  claim if succeeds {
+    is_choice(result.choice, spans, fonts)
+      and fits(letters_for(spans, fonts, result.choice), layout)
+  }
+
+  claim if succeeds {
+    every earlier in 0..result.choice { not fits(letters_for(spans, fonts, earlier), layout) }
+  }
+
+  // It fails only if a span has no font, or if no choice fits. The reason is true of the last one.
+  spec lacks_font = spans.any(span => span.fonts.is_empty() and fonts.is_empty())
+  claim (fails :no_font) == lacks_font
+  claim if not lacks_font and fails reason {
+    every choice: Size {
+      if is_choice(choice, spans, fonts) {
+        not fits(letters_for(spans, fonts, choice), layout)
+          and (is_choice(choice + 1, spans, fonts)
+            or is_true_of(reason, letters_for(spans, fonts, choice), layout))
+      }
     }
   }
 
@@ -92,15 +112,6 @@ pub fn render<Style: Owned + Copy>(
   render_choice(spans, fonts, last_choice, layout)
 }
 
-spec fn fits<Style: Owned + Copy>(
-  spans: [Span<Style>],
-  fonts: [Font],
-  choice: Size,
-  layout: Layout,
-) -> Bool {
-  render_choice(spans, fonts, choice, layout) returns _
-}
-
 fn Span.preferred(self, fonts: [Font]) -> [Font] {
   if @fonts.is_empty() { fonts } else { @fonts }
 }
@@ -111,12 +122,21 @@ fn render_choice<Style: Owned + Copy>(
   choice: Size,
   layout: Layout,
 ) -> Banner<Style> fails NoFit {
+  spec chosen = letters_for(spans, fonts, choice)
+
+  claim succeeds == fits(chosen, layout)
+  claim if fails reason { is_true_of(reason, chosen, layout) }
+  claim if succeeds {
+    result.choice == choice and is_banner_of(result, chosen, spans, layout)
+  }
+
   letters = letters_for(spans, fonts, choice)
   lines = wrap.lines_of(letters, layout.width, layout.wrap) else fail :too_wide
   height = lines.sum(line => line.canvas.rows.size)
+  proof heights_add_up(lines)
   if layout.height is some(max_height) and height > max_height { fail :too_tall(height) }
 
-  rows = banner.paint(lines, spans.map(span => span.style), layout.width, layout.align)
+  rows = banner.paint(lines, styles_of(spans), layout.width, layout.align)
   Banner { rows, choice, missing: missing_among(letters) }
 }
 
@@ -153,4 +173,11 @@ fn letters_for<Style: Owned>(spans: [Span<Style>], fonts: [Font], choice: Size) 
   }
 
   letters
+}
+
+// The claims call this too. With the `map` written out in them, they can't be proved for `()`.
+fn styles_of<Style: Owned + Copy>(spans: [Span<Style>]) -> List<Style> {
+  claim result.size == spans.size and every at, span in spans { identical(result[at], span.style) }
+
+  spans.map(span => span.style)
 }

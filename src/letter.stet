@@ -47,15 +47,7 @@ fn kind_of(text: Str) -> Kind {
 
 // Lists each missing letter once for each font that lacks it, in the text's order.
 pub fn missing_among(letters: [Letter]) -> List<Missing> {
-  claim every letter in letters {
-    if letter.kind is :missing { result.has(letter.report()) }
-  }
-
-  claim every entry in result {
-    letters.any(letter => letter.kind is :missing and letter.report() == entry)
-  }
-
-  claim result.all_distinct(entry => entry)
+  claim lists_missing(result, letters)
 
   Set.of(letters.filter(letter => letter.kind is :missing).map(letter => letter.report())).keys()
 }
@@ -84,4 +76,19 @@ pub spec fn Letter.ink(self, level: Int, x: Int) -> Ink {
 pub spec fn Letter.merged(self, later: Letter, left: Stroke, right: Stroke) -> Stroke? {
   merged = rules.merge(@font.rules, left, right)
   if rules.merge(later.font.rules, left, right) == merged { merged } else { none }
+}
+
+// Says whether the list has an entry for each of these letters that's missing, and no other.
+pub spec fn lists_missing(entries: [Missing], letters: [Letter]) -> Bool {
+  entries.all_distinct(entry => entry)
+    and (every letter in letters {
+      letter.kind is not :missing or entries.any(entry => reports(entry, letter))
+    })
+    and every entry in entries {
+      letters.any(letter => letter.kind is :missing and reports(entry, letter))
+    }
+}
+
+spec fn reports(entry: Missing, letter: Letter) -> Bool {
+  entry.letter == unicode.nfc_spec(letter.text) and entry.font == letter.font.name
 }

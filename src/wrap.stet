@@ -18,7 +18,7 @@ pub fn lines_of(letters: [Letter], max_width: Size, wrap: Wrap) -> List<Line>? {
   claim is_as_planned(result, plans_for(letters, max_width, wrap))
 
   // Wrapping drops only spaces and line breaks, and changes the order of nothing.
-  claim if result is some(lines) { identical(shown_on(lines), shown(letters)) }
+  claim if result is some(lines) { identical(shown_on(plans_in(lines)), shown(letters)) }
 
   // No word is split or joined to another, and with `nowhere`, no paragraph is changed at all.
   claim if wrap is not :anywhere and result is some(lines) {
@@ -35,7 +35,8 @@ pub fn lines_of(letters: [Letter], max_width: Size, wrap: Wrap) -> List<Line>? {
   while start < letters.size {
     // The prover can find this by itself, but only after a long search.
     invariant every line in lines { line.width <= max_width }
-    invariant 0 <= start and identical(shown_on(lines), shown(letters[..min(start, letters.size)]))
+    invariant 0 <= start
+      and identical(shown_on(plans_in(lines)), shown(letters[..min(start, letters.size)]))
     invariant identical(
       plans_for(letters, max_width, wrap),
       followed_by(plans_in(lines), plans_for(letters[min(start, letters.size)..], max_width, wrap)),
@@ -61,12 +62,13 @@ fn paragraph_lines(letters: [Letter], max_width: Size, wrap: Wrap) -> List<Line>
     every line in lines { line.width <= max_width }
   }
 
-  claim if result is some(lines) { identical(shown_on(lines), shown(letters)) }
+  claim if result is some(lines) { identical(shown_on(plans_in(lines)), shown(letters)) }
   claim is_as_planned(result, paragraph_plans(letters, max_width, wrap))
 
   var lines = List<Line>(), start = 0
   while start < letters.size {
-    invariant 0 <= start <= letters.size and identical(shown_on(lines), shown(letters[..start]))
+    invariant 0 <= start <= letters.size
+      and identical(shown_on(plans_in(lines)), shown(letters[..start]))
     invariant identical(
       paragraph_plans(letters, max_width, wrap),
       followed_by(plans_in(lines), paragraph_plans(letters[start..], max_width, wrap)),
@@ -139,9 +141,3 @@ fn last_word_end(letters: [Letter], limit: Size) -> Size? {
 
   none
 }
-
-spec fn shown(letters: [Letter]) -> [Letter] {
-  letters.filter(letter => letter.kind is :ordinary | :missing)
-}
-
-spec fn shown_on(lines: [Line]) -> [Letter] { lines.flat_map(line => shown(line.letters)) }

@@ -2,6 +2,12 @@
 // this is compiled.
 part of wrap
 
+pub spec fn shown(letters: [Letter]) -> [Letter] {
+  letters.filter(letter => letter.kind is :ordinary | :missing)
+}
+
+pub spec fn shown_on(plans: [Plan]) -> [Letter] { plans.flat_map(plan => shown(plan.letters)) }
+
 // Returns the parts that have to stay on one line, which are words, or with `nowhere`, paragraphs.
 spec fn pieces_of(letters: [Letter], wrap: Wrap) -> [List<Letter>] {
   if letters.is_empty() { return [] }
@@ -19,7 +25,7 @@ spec fn pieces_on(plans: [Plan], wrap: Wrap) -> [List<Letter>] {
 }
 
 // Says whether some part of the text that can't be split is too wide even for a line of its own.
-spec fn is_too_wide(letters: [Letter], max_width: Int, wrap: Wrap) -> Bool {
+pub spec fn is_too_wide(letters: [Letter], max_width: Int, wrap: Wrap) -> Bool {
   any start in 0..letters.size {
     any end in start + 1..=letters.size { is_too_wide_at(letters, start, end, max_width, wrap) }
   }
