@@ -1,26 +1,70 @@
 // Compares the package with a slow model, on generated fonts and texts. The model keeps a pile of
 // characters for each cell, and pushes each letter left one column at a time.
-import lettering { Font, Layout, NoFit, Rule, Span, Wrap, render }
+import lettering { Font, Layout, Missing, NoFit, Rule, Span, Wrap, render }
 import random
 
-// There are few of each thing, so that letters often meet in ways that a rule covers.
+// There's something for every rule to merge.
 table Dot   | char: Char {
   blank     | ' '
   protected | '$'
   bar       | '|'
   floor     | '_'
   slash     | '/'
+  backslash | '\\'
+  opening   | '['
+  closing   | ']'
+  greater   | '>'
+  less      | '<'
+  left_tee  | '┤'
+  right_tee | '├'
 }
 
-type Key = a | b | c | space | unknown | line_break
-type Rules = nothing | equal | line_art | overwrite | custom
-type Small = Size where it <= 2
+// `letter` is the name that a font knows it by, and that it's reported by.
+table Key            | text: Str  | letter: Str {
+  a                  | "a"        | "a"
+  accented           | "\u{e9}"   | "\u{e9}"
+  family             | "👩‍👩‍👧"       | "👩‍👩‍👧"
+  space              | " "        | " "
+  unknown            | "x"        | "x"
+  line_break         | "\n"       | "\n"
+  decomposed         | "e\u{301}" | "\u{e9}"
+  question           | "?"        | "?"
+  tab                | "\t"       | " "
+  no_break_space     | "\u{a0}"   | " "
+  unknown_accented   | "\u{f1}"   | "\u{f1}"
+  unknown_decomposed | "n\u{303}" | "\u{f1}"
+  windows_line_break | "\r\n"     | "\n"
+}
+
+type Merging =
+  | equal
+  | underscore
+  | hierarchy
+  | opposite
+  | cross
+  | overwrite
+  | custom
+  | tees
+  | classic
+
+type Rules = List<Merging> where it.size <= 3
+type Drawing = [[Dot; 4]; 4]
 type Width = Size where it <= 24
 type Word = List<Key> where it.size <= 8
 
-// The font has the first `ascent + descent` rows of each drawing.
-data Design { drawings: [[[Dot; 4]; 4]; 3], ascent: Size, descent: Size, rules: Rules }
-  where 1 <= ascent <= 3 and descent <= 1
+// Every font has the first three of these, and may have the others.
+const drawn_letters: List<Text> = ["a", "\u{e9}", "👩‍👩‍👧", " ", "?", "\u{fffd}"]
+
+// The font has the first `ascent + descent` rows of each drawing. If it `keeps_width`, its
+// protected blank is a space.
+data Design {
+  drawings: [Drawing; 3],
+  extras: [Drawing?; 3],
+  ascent: Size,
+  descent: Size,
+  rules: Rules,
+  keeps_width: Bool,
+} where 1 <= ascent <= 3 and descent <= 1
 
 // A span's style is its position. If it has `own_font`, it always uses the second design.
 data Piece { keys: Word, own_font: Bool }
@@ -32,43 +76,98 @@ data Placed { shape: Shape, column: Int }
 data Deposit { char: Char, rules: Rules, span: Int }
 type Row = List<(Char, Int?)>
 
-fn shape_of(key: Key, design: Design, span: Int) -> Shape {
+fn Design.drawing(self, letter: Str) -> Drawing? {
+  at = try drawn_letters.find_where(drawn => drawn == letter)
+  if at < 3 { @drawings[at] } else { @extras[at - 3] }
+}
+
+fn Design.lacks(self, key: Key) -> Bool {
+  not key.letter.is_blank() and @drawing(key.letter) is none
+}
+
+fn Design.spots(self, letter: Str) -> List<Spot>? {
+  drawing = try @drawing(letter)
   var spots = List<Spot>()
-  for y in 0..design.ascent + design.descent {
-    level = y - design.ascent
-    if key is :a | :b | :c {
-      for x, dot in design.drawings[Int(key)][y] {
-        spots.push(Spot { level, column: x, char: dot.char })
-      }
-    } else if level < 0 {
-      spots.push(Spot { level, column: 0, char: if key is :unknown { '?' } else { '$' } })
+  for y in 0..@ascent + @descent {
+    for x, dot in drawing[y] {
+      spots.push(Spot { level: y - @ascent, column: x, char: dot.char })
     }
   }
 
-  is_gap = spots.all(spot => spot.char is ' ' | '$')
-  if spots.all(spot => spot.char == ' ') { spots = spots.map(spot => Spot { ..spot, char: '$' }) }
-  spots.retain(spot => spot.char != ' ')
+  if @keeps_width or spots.all(spot => spot.char == ' ') {
+    for edit spot in spots {
+      if spot.char == ' ' { spot.char = '$' }
+    }
+  }
+
+  spots.filter(spot => spot.char != ' ')
+}
+
+fn Design.column(self, char: Char) -> List<Spot> {
+  List.filled_by(@ascent, y => Spot { level: y - @ascent, column: 0, char })
+}
+
+fn Design.substitute(self) -> List<Spot> {
+  if @spots("\u{fffd}") is some(spots) and is_visible(spots) { return spots }
+  if @spots("?") is some(spots) and is_visible(spots) { return spots }
+  @column('?')
+}
+
+fn is_visible(spots: [Spot]) -> Bool { spots.any(spot => spot.char != '$') }
+
+fn shape_of(key: Key, design: Design, span: Int) -> Shape {
+  var spots = if design.lacks(key) {
+    design.substitute()
+  } else {
+    design.spots(key.letter) else design.column('$')
+  }
+
   margin = spots.map(spot => spot.column).min() else panic("every shape has a spot")
   for edit spot in spots { spot.column -= margin }
-  Shape { key, spots, is_apart: is_gap or key is :unknown, design, span }
+  is_apart = key.letter == " " or design.lacks(key) or not is_visible(spots)
+  Shape { key, spots, is_apart, design, span }
 }
+
+fn Shape.is_space(self) -> Bool { @key is :space | :tab }
 
 fn Placed.end(self) -> Int {
   @column + 1 + (@shape.spots.map(spot => spot.column).max() else 0)
 }
 
-table merged(rules: Rules, left: Char, right: Char) -> Char? {
-  _                   | '$'        | _          => none
-  _                   | _          | '$'        => none
-  :overwrite          | _          | _          => right
-  :equal or :line_art | '|'        | '|'        => '|'
-  :equal or :line_art | '_'        | '_'        => '_'
-  :equal or :line_art | '/'        | '/'        => '/'
-  :line_art           | '/'        | '|' or '_' => '/'
-  :line_art           | '|' or '_' | '/'        => '/'
-  :line_art           | '|' or '_' | '|' or '_' => '|'
-  :custom             | '|'        | '_'        => 'L'
-  _                   | _          | _          => none
+// Each of these lists a left stroke, a right stroke and what they become.
+table listed_merges(rule: Merging) -> Str {
+  :underscore => `_|| _// _\\ _[[ _]] _>> _<< |_| /_/ \_\ [_[ ]_] >_> <_<`
+  :opposite   => `[]| ][|`
+  :cross      => `/\| \/Y ><X`
+  :custom     => `|_L`
+  :tees       => `┤├┼`
+  else        => ""
+}
+
+fn class_of(char: Char) -> Int? {
+  [`|`, `/\`, `[]`, `<>`].find_where(class => class.contains("{char}"))
+}
+
+fn merged_by(rule: Merging, left: Char, right: Char) -> Char? {
+  match rule {
+    :classic => merged([:equal, :underscore, :hierarchy, :opposite, :cross], left, right)
+    :equal => if left == right { left } else { none }
+    :overwrite => right
+    :hierarchy => {
+      lead = (try class_of(left)) - (try class_of(right))
+      if lead > 0 { left } else if lead < 0 { right } else { none }
+    }
+    else => {
+      entry =
+        try listed_merges(rule).words().first_where(entry => entry.starts_with("{left}{right}"))
+      entry.char_list()[2]
+    }
+  }
+}
+
+fn merged(rules: [Merging], left: Char, right: Char) -> Char? {
+  if left == '$' or right == '$' { return none }
+  try rules.filter_map(rule => merged_by(rule, left, right)).first()
 }
 
 fn pile_at(line: [Placed], level: Int, column: Int) -> List<Deposit> {
@@ -151,7 +250,7 @@ fn paragraph_rows(shapes: [Shape], layout: Layout) -> List<Row> fails NoFit {
   }
 
   word_ends = fitting.filter(end => {
-    end == shapes.size or (shapes[end].key is :space and shapes[end - 1].key is not :space)
+    end == shapes.size or (shapes[end].is_space() and not shapes[end - 1].is_space())
   })
 
   longest = match layout.wrap {
@@ -162,8 +261,8 @@ fn paragraph_rows(shapes: [Shape], layout: Layout) -> List<Row> fails NoFit {
 
   end = longest else fail :too_wide
   var rest = shapes[end..]
-  follows_word = shapes[..end].any(shape => shape.key is not :space)
-  while follows_word and rest.first()?.key == :space { rest = rest[1..] }
+  follows_word = shapes[..end].any(shape => not shape.is_space())
+  while follows_word and rest.first() is some(next) and next.is_space() { rest = rest[1..] }
   rows_of(slide(shapes[..end])) + paragraph_rows(rest, layout)
 }
 
@@ -173,7 +272,7 @@ fn model_rows(pieces: [Piece], first: Design, own: Design, layout: Layout) -> Li
   for span, piece in pieces {
     design = if piece.own_font { own } else { first }
     for key in piece.keys {
-      if key is not :line_break {
+      if key.letter != "\n" {
         paragraph.push(shape_of(key, design, span))
       } else if paragraph.is_empty() {
         rows.grow_by(design.ascent + design.descent, [])
@@ -189,19 +288,30 @@ fn model_rows(pieces: [Piece], first: Design, own: Design, layout: Layout) -> Li
   rows
 }
 
-fn font_of(name: Str, design: Design) -> Font {
-  rules: List<Rule> = match design.rules {
-    :nothing => []
+fn real_rules(rule: Merging) -> List<Rule> {
+  match rule {
     :equal => [:equal]
-    :line_art => lettering.classic_rules
+    :underscore => [:underscore]
+    :hierarchy => [:hierarchy]
+    :opposite => [:opposite]
+    :cross => [:cross]
     :overwrite => [:overwrite]
     :custom => [:pair('|', '_', 'L')]
+    :tees => [:pair('┤', '├', '┼')]
+    :classic => lettering.classic_rules
   }
+}
 
-  var font = Font.new(name, design.ascent, design.descent, rules)
-  for at, drawing in design.drawings {
-    rows = drawing[..font.height()].map(row => row.map(dot => "{dot.char}").join(""))
-    font.add("abc"[at..at + 1], rows.map(row => row[..]))
+fn font_of(name: Str, design: Design) -> Font {
+  protected_blank: Char = if design.keeps_width { ' ' } else { '$' }
+  rules = design.rules.flat_map(rule => real_rules(rule))
+  var font = Font.new(name, design.ascent, design.descent, rules, protected_blank)
+  for letter in drawn_letters {
+    drawing = design.drawing(letter) else continue
+    rows = drawing[..font.height()].map(
+      row => row.map(dot => "{dot.char}").join("").replace("$", "{protected_blank}")
+    )
+    font.add(letter, rows.map(row => row[..]))
   }
 
   font
@@ -214,7 +324,7 @@ fn failure_of(spans: [Span<Int>], fonts: [Font], layout: Layout) -> NoFit? {
 
 fn expect_same(designs: [Design; 2], pieces: [Piece], layout: Layout) {
   fonts = [font_of("0", designs[0]), font_of("1", designs[1])]
-  texts = pieces.map(piece => piece.keys.map(key => "abc x\n"[Int(key)..Int(key) + 1]).join(""))
+  texts = pieces.map(piece => piece.keys.map(key => key.text).join(""))
   spans = List.filled_by(pieces.size, at => Span {
     text: texts[at],
     style: Int(at),
@@ -231,9 +341,17 @@ fn expect_same(designs: [Design; 2], pieces: [Piece], layout: Layout) {
     expect banner.choice == choice and banner.width() <= layout.width
     expect banner.rows.map(row => row.map(cell => (cell.char, cell.style))) == expected
 
-    lacking = pieces.filter(piece => piece.keys.has(:unknown))
-    expect Set.of(banner.missing.map(missing => "{missing.letter}{missing.font}"))
-      == Set.of(lacking.map(piece => "x{if piece.own_font { 1 } else { choice }}"))
+    var lacking = List<Missing>()
+    for piece in pieces {
+      font = if piece.own_font { 1 } else { choice }
+      for key in piece.keys {
+        if designs[font].lacks(key) {
+          lacking.push_unique(Missing { letter: key.letter, font: "{font}" })
+        }
+      }
+    }
+
+    expect banner.missing == lacking
     return
   }
 }
@@ -242,31 +360,50 @@ test "it agrees with the model" (designs: [Design; 2], pieces: Pieces, width: Wi
   expect_same(designs, pieces, Layout { width, height: each(none, some(Size(6))), wrap })
 }
 
-fn random_design(edit rng: random.Rng) -> Design {
-  var drawings = [[[Dot.blank; 4]; 4]; 3]
-  for edit drawing in drawings {
-    for edit row in drawing {
-      for edit dot in row {
-        if rng.below(2) == 0 { dot = Dot.all[rng.below(5)] }
-      }
+fn random_drawing(edit rng: random.Rng, dots: [Dot]) -> Drawing {
+  var drawing = [[Dot.blank; 4]; 4]
+  for edit row in drawing {
+    for edit dot in row {
+      if rng.below(2) == 0 { dot = dots[rng.below(dots.size)] }
+    }
+  }
+
+  drawing
+}
+
+fn random_design(edit rng: random.Rng, dots: [Dot]) -> Design {
+  var drawings = [[[Dot.blank; 4]; 4]; 3], extras: [Drawing?; 3] = [none; 3]
+  for edit drawing in drawings { drawing = random_drawing(edit rng, dots) }
+  for edit extra in extras {
+    if rng.below(2) == 0 {
+      extra = random_drawing(edit rng, if rng.below(4) == 0 { dots[..2] } else { dots })
     }
   }
 
   Design {
     drawings,
+    extras,
     ascent: 1 + rng.below(3),
     descent: rng.below(2),
-    rules: Rules.all[rng.below(5)],
+    rules: List.filled_by(rng.below(4), _ => Merging.all[rng.below(Merging.all.size)]),
+    keeps_width: rng.below(8) == 0,
   }
+}
+
+// Each run has only a few of the strokes, so that letters often meet in ways that a rule covers.
+fn random_dots(edit rng: random.Rng) -> List<Dot> {
+  first = 2 + rng.below(Dot.all.size - 3)
+  [:blank, :protected, Dot.all[first], Dot.all[first + 1], Dot.all[2 + rng.below(Dot.all.size - 2)]]
 }
 
 // Generated inputs lean toward short texts and empty letters, in which little merges.
 test "it agrees with the model on crowded lines" (seed: u64) {
   var rng = random.new(seed)
-  designs = [random_design(edit rng), random_design(edit rng)]
+  dots = random_dots(edit rng)
+  designs = [random_design(edit rng, dots), random_design(edit rng, dots)]
   var pieces = List<Piece>()
   for _ in 0..12 {
-    key = Key.all[rng.below(if rng.below(2) == 0 { 3 } else { 6 })]
+    key = Key.all[rng.below([3, 3, 6, Key.all.size][rng.below(4)])]
     pieces.push(Piece { keys: [key], own_font: rng.below(5) == 0 })
   }
 
