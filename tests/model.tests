@@ -1,6 +1,7 @@
 // Compares the package with a slow model, on generated fonts and texts. The model keeps a pile of
 // characters for each cell, and pushes each letter left one column at a time.
-import lettering { Font, Layout, Missing, NoFit, Rule, Span, Wrap, render }
+import arrays
+import lettering { Align, Banner, Font, Layout, Missing, NoFit, Rule, Span, Wrap, render }
 import random
 
 // There's something for every rule to merge.
@@ -66,8 +67,12 @@ data Design {
   keeps_width: Bool,
 } where 1 <= ascent <= 3 and descent <= 1
 
-// A span's style is its position. If it has `own_font`, it always uses the second design.
-data Piece { keys: Word, own_font: Bool }
+// A list of preferred fonts, by their designs' positions.
+type Preference = List<Position> where it.size <= 4
+type Position = Size where it <= 3
+
+// A span's style is its position.
+data Piece { keys: Word, fonts: Preference }
 type Pieces = List<Piece> where it.size <= 4
 
 data Spot { level: Int, column: Int, char: Char }
@@ -229,12 +234,24 @@ fn slide(shapes: [Shape]) -> List<Placed> {
 
 fn width_of(line: [Placed]) -> Int { line.map(placed => placed.end()).max() else 0 }
 
-fn rows_of(line: [Placed]) -> List<Row> {
+fn rows_of(line: [Placed], layout: Layout) -> List<Row> {
   ascent = line.map(placed => placed.shape.design.ascent).max() else 0
   descent = line.map(placed => placed.shape.design.descent).max() else 0
+
+  // A centered line leans left if it can't have the same room on both sides.
+  var margin = 0
+  while match layout.align {
+    :left => false
+    :center => 2 * (margin + 1) + width_of(line) <= layout.width
+    :right => margin + width_of(line) < layout.width
+  } {
+    margin += 1
+  }
+
   List.filled_by(ascent + descent, y => {
-    var row = List.filled_by(width_of(line), x => {
-      shown(pile_at(line, y - ascent, x)) else panic("the model made a pile that isn't allowed")
+    var row = List.filled_by(layout.width, x => {
+      shown(pile_at(line, y - ascent, x - margin))
+        else panic("the model made a pile that isn't allowed")
     })
 
     while row.last() is some((_, none)) { _ = row.pop() }
@@ -263,14 +280,14 @@ fn paragraph_rows(shapes: [Shape], layout: Layout) -> List<Row> fails NoFit {
   var rest = shapes[end..]
   follows_word = shapes[..end].any(shape => not shape.is_space())
   while follows_word and rest.first() is some(next) and next.is_space() { rest = rest[1..] }
-  rows_of(slide(shapes[..end])) + paragraph_rows(rest, layout)
+  rows_of(slide(shapes[..end]), layout) + paragraph_rows(rest, layout)
 }
 
-fn model_rows(pieces: [Piece], first: Design, own: Design, layout: Layout) -> List<Row>
-    fails NoFit {
+// `designs` has the one that each piece is drawn in.
+fn model_rows(pieces: [Piece], designs: [Design], layout: Layout) -> List<Row> fails NoFit {
   var rows = List<Row>(), paragraph = List<Shape>()
   for span, piece in pieces {
-    design = if piece.own_font { own } else { first }
+    design = designs[span]
     for key in piece.keys {
       if key.letter != "\n" {
         paragraph.push(shape_of(key, design, span))
@@ -322,28 +339,55 @@ fn failure_of(spans: [Span<Int>], fonts: [Font], layout: Layout) -> NoFit? {
   none
 }
 
-fn expect_same(designs: [Design; 2], pieces: [Piece], layout: Layout) {
-  fonts = [font_of("0", designs[0]), font_of("1", designs[1])]
+fn expect_rows(banner: Banner<Int>, rows: [Row]) {
+  expect banner.rows.map(row => row.map(cell => (cell.char, cell.style))) == rows
+  expect banner.width() == (rows.map(row => row.size).max() else 0)
+  expect banner.text() == rows.map(row => text_of(row)).join("\n")
+  expect banner.runs().map(row => row.map(run => (run.text, run.style)))
+    == rows.map(row => row.chunks_by(cell => cell.1).map(run => (text_of(run), run[0].1)))
+}
+
+fn text_of(cells: [(Char, Int?)]) -> Text { cells.map(cell => "{cell.0}").join("") }
+
+fn expect_same(designs: [Design; 4], preference: Preference, pieces: [Piece], layout: Layout) {
+  all_fonts = List.filled_by(4, at => font_of("{at}", designs[at]))
+  fonts = preference.map(at => all_fonts[at])
+  own_fonts = pieces.map(piece => piece.fonts.map(at => all_fonts[at]))
   texts = pieces.map(piece => piece.keys.map(key => key.text).join(""))
   spans = List.filled_by(pieces.size, at => Span {
     text: texts[at],
     style: Int(at),
-    fonts: fonts[if pieces[at].own_font { 1 } else { 2 }..],
+    fonts: own_fonts[at],
   })
 
-  for choice, design in designs {
-    expected = model_rows(pieces, design, designs[1], layout) catch reason {
-      if choice == 1 { expect failure_of(spans, fonts, layout) == reason }
+  // Each piece has a queue of fonts, and draws in the one at its front.
+  var queues = pieces.map(piece => if piece.fonts.is_empty() { preference } else { piece.fonts })
+  if queues.any(queue => queue.is_empty()) {
+    expect failure_of(spans, fonts, layout) == :no_font
+    return
+  }
+
+  for choice in 0..4 {
+    expected = model_rows(pieces, queues.map(queue => designs[queue[0]]), layout) catch reason {
+      if queues.all(queue => queue.size == 1) {
+        expect failure_of(spans, fonts, layout) == reason
+        return
+      }
+
+      for edit queue in queues {
+        if queue.size > 1 { _ = queue.remove(0) }
+      }
+
       continue
     }
 
     banner = render(spans, fonts, layout)
     expect banner.choice == choice and banner.width() <= layout.width
-    expect banner.rows.map(row => row.map(cell => (cell.char, cell.style))) == expected
+    expect_rows(banner, expected)
 
     var lacking = List<Missing>()
-    for piece in pieces {
-      font = if piece.own_font { 1 } else { choice }
+    for at, piece in pieces {
+      font = queues[at][0]
       for key in piece.keys {
         if designs[font].lacks(key) {
           lacking.push_unique(Missing { letter: key.letter, font: "{font}" })
@@ -354,10 +398,24 @@ fn expect_same(designs: [Design; 2], pieces: [Piece], layout: Layout) {
     expect banner.missing == lacking
     return
   }
+
+  panic("no queue has more than four fonts")
 }
 
-test "it agrees with the model" (designs: [Design; 2], pieces: Pieces, width: Width, wrap: Wrap) {
-  expect_same(designs, pieces, Layout { width, height: each(none, some(Size(6))), wrap })
+test "it agrees with the model" (
+  designs: [Design; 4],
+  preference: Preference,
+  pieces: Pieces,
+  width: Width,
+  wrap: Wrap,
+  align: Align,
+) {
+  expect_same(designs, preference, pieces, Layout {
+    width,
+    height: each(none, some(Size(6))),
+    wrap,
+    align,
+  })
 }
 
 fn random_drawing(edit rng: random.Rng, dots: [Dot]) -> Drawing {
@@ -396,16 +454,30 @@ fn random_dots(edit rng: random.Rng) -> List<Dot> {
   [:blank, :protected, Dot.all[first], Dot.all[first + 1], Dot.all[2 + rng.below(Dot.all.size - 2)]]
 }
 
+fn random_preference(edit rng: random.Rng) -> Preference {
+  List.filled_by(1 + rng.below(4), _ => Position(rng.below(4)))
+}
+
 // Generated inputs lean toward short texts and empty letters, in which little merges.
 test "it agrees with the model on crowded lines" (seed: u64) {
   var rng = random.new(seed)
   dots = random_dots(edit rng)
-  designs = [random_design(edit rng, dots), random_design(edit rng, dots)]
+  designs = arrays.map([0; 4], _ => random_design(edit rng, dots))
   var pieces = List<Piece>()
   for _ in 0..12 {
     key = Key.all[rng.below([3, 3, 6, Key.all.size][rng.below(4)])]
-    pieces.push(Piece { keys: [key], own_font: rng.below(5) == 0 })
+    pieces.push(Piece {
+      keys: [key],
+      fonts: if rng.below(5) == 0 { random_preference(edit rng) } else { [] },
+    })
   }
 
-  expect_same(designs, pieces, Layout { width: rng.below(30), wrap: Wrap.all[rng.below(3)] })
+  layout = Layout {
+    width: rng.below(30),
+    height: if rng.below(2) == 0 { none } else { rng.below(16) },
+    wrap: Wrap.all[rng.below(3)],
+    align: Align.all[rng.below(3)],
+  }
+
+  expect_same(designs, random_preference(edit rng), pieces, layout)
 }
