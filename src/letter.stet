@@ -22,11 +22,7 @@ pub fn letters_of(text: Str, font: Font, span: Size) -> List<Letter> {
 }
 
 // Returns the text's letters as a person sees them, so an accent or a joined emoji isn't split.
-pub fn split_into_letters(text: Str) -> List<Str> {
-  tested claim result.flat_map(letter => letter.bytes) == text.bytes
-
-  unicode.graphemes(text).list()
-}
+pub fn split_into_letters(text: Str) -> List<Str> { unicode.graphemes(text).list() }
 
 fn Letter.new(text: Str, font: Font, span: Size) -> Letter {
   claim result.text == text and result.span == span and result.is_drawn_in(font)

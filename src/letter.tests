@@ -31,3 +31,9 @@ test "both spellings of a missing letter are listed as one" {
   expect missing_among(letters_of("e\u{301}\u{e9}", font, 0))
     == [Missing { letter: "\u{e9}", font: "small" }]
 }
+
+test "splitting a text into letters loses nothing" (text: Text) {
+  whole = text + each("", "\u{301}", "\r\n", "\u{200d}👧", "🇳🇿🇳")
+  letters = split_into_letters(whole)
+  expect letters.join("") == whole and letters.all(letter => unicode.grapheme_count(letter) == 1)
+}
