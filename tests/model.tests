@@ -410,7 +410,8 @@ test "it agrees with the model" (
   wrap: Wrap,
   align: Align,
 ) {
-  expect_same(designs, preference, pieces, Layout {
+  // A generated list is often empty, and then nothing is drawn.
+  expect_same(designs, each(preference, [0, 1]), pieces, Layout {
     width,
     height: each(none, some(Size(6))),
     wrap,
