@@ -9,6 +9,7 @@ test kinds {
   "ab"             => "ordinary missing"
   " \t\u{3000}\r"  => "space space space space"
   "\u{a0}\u{202f}" => "ordinary ordinary"
+  "\u{2007}"       => "ordinary"
   "\n\r\n"         => "line_break line_break"
   "a\u{301}"       => "missing"
   " \u{301}"       => "missing"

@@ -465,6 +465,12 @@ test "it agrees with the model on crowded lines" (seed: u64) {
   dots = random_dots(edit rng)
   designs = arrays.map([0; 4], _ => random_design(edit rng, dots))
   var pieces = List<Piece>()
+
+  // Some texts have an indent, which may be wider than a line.
+  if rng.below(4) == 0 {
+    pieces.push(Piece { keys: List.filled(rng.below(9), Key.space), fonts: [] })
+  }
+
   for _ in 0..12 {
     key = Key.all[rng.below([3, 3, 6, Key.all.size][rng.below(4)])]
     pieces.push(Piece {
