@@ -158,7 +158,6 @@ fn letters_for<Style: Owned>(spans: [Span<Style>], fonts: [Font], choice: Size) 
   var letters = List<Letter>()
   for at, span in spans {
     invariant every letter in letters { letter.span < at }
-    invariant every index in 1..letters.size { letters[index - 1].span <= letters[index].span }
     invariant every done in 0..at {
       letters.filter(letter => letter.span == done).map(letter => letter.text)
         == split_into_letters(spans[done].text)
@@ -167,7 +166,6 @@ fn letters_for<Style: Owned>(spans: [Span<Style>], fonts: [Font], choice: Size) 
     preferred = span.preferred(fonts)
     added = letters_of(span.text, preferred[min(choice, preferred.size - 1)], at)
     prove letters.filter(letter => letter.span == at).size == 0
-    prove identical(added.filter(letter => letter.span == at), added)
     prove every done in 0..at { added.filter(letter => letter.span == done).size == 0 }
     letters.append(added)
   }

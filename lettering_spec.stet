@@ -46,8 +46,5 @@ proof fn heights_add_up(lines: [Line]) {
 
   claim lines.sum(line => line.canvas.rows.size) == height_of(plans_in(lines))
 
-  if lines.size > 0 {
-    heights_add_up(lines[..lines.size - 1])
-    prove identical(plans_in(lines)[..lines.size - 1], plans_in(lines[..lines.size - 1]))
-  }
+  if lines.size > 0 { heights_add_up(lines[..lines.size - 1]) }
 }

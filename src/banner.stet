@@ -66,22 +66,18 @@ pub fn paint<Style: Owned + Copy>(
 
   var rows = List<List<Cell<Style>>>()
   for done, line in lines {
+    // The rows so far show the lines so far, and each pass adds one line's rows below them.
     invariant shows(rows, plans_in(lines[..done]), styles, width, align)
 
     indent = align.indent(width - line.width)
     spec above = rows
     for y, row in line.canvas.rows {
       invariant rows.size == above.size + y and identical(rows[..above.size], above)
-      invariant every at in 0..y {
-        is_painted(rows[above.size + at], line.canvas.rows[at], line, styles, indent)
-      }
 
       rows.push(paint_row(row, indent, line, styles))
     }
 
     proof painted_rows_show_line(rows[above.size..], line, styles, indent)
-    prove indent == margin_of(line.plan(), width, align)
-    prove identical(plans_in(lines[..done + 1])[..done], plans_in(lines[..done]))
   }
 
   rows

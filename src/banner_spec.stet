@@ -85,8 +85,6 @@ proof fn painted_rows_show_line<Style: Owned>(
   } by {
     marks_have_planned_looks(line, level, x)
   }
-
-  unfold shows_line(rows, plan, styles, indent)
 }
 
 spec fn is_painted<Style: Owned>(

@@ -117,38 +117,4 @@ pub proof fn room_is_open_cells(canvas: Canvas, letters: [Letter], at: Size, col
         or canvas.is_open(letters, at, strip.ink_at(x), y - letter.font.ascent, column + x)
     }
   }
-
-  prove every y in 0..letter.glyph.strips.size {
-    canvas.has_room_in_row(letters, at, y, column) == every x in 0..letter.glyph.width {
-      letter.glyph.strips[y].ink_at(x) is :blank
-        or canvas.is_open(
-          letters,
-          at,
-          letter.glyph.strips[y].ink_at(x),
-          y - letter.font.ascent,
-          column + x,
-        )
-    }
-  } by {
-    row_is_open_cells(canvas, letters, at, y, column)
-  }
-}
-
-proof fn row_is_open_cells(canvas: Canvas, letters: [Letter], at: Size, y: Size, column: Size) {
-  require at < letters.size, y < letters[at].glyph.strips.size
-
-  spec strip = letters[at].glyph.strips[y]
-  spec level = y - letters[at].font.ascent
-  claim canvas.has_room_in_row(letters, at, y, column) == every x in 0..letters[at].glyph.width {
-    strip.ink_at(x) is :blank or canvas.is_open(letters, at, strip.ink_at(x), level, column + x)
-  }
-
-  row = canvas.row(level)
-  prove every x: Int { canvas.mark(level, x) == mark_in(row, x) }
-  if row.size > 0 { prove canvas.mark(level, row.size - 1) is not :blank }
-  if strip.ink.size > 0 {
-    prove strip.ink_at(strip.indent) is not :blank
-    prove canvas.has_room_in_row(letters, at, y, column)
-      == canvas.is_open(letters, at, strip.ink_at(strip.indent), level, column + strip.indent)
-  }
 }

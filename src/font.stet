@@ -128,7 +128,6 @@ fn read_glyph(rows: [Str], protected_blank: Char) -> Glyph fails LetterProblem {
   prove every y in 0..rows.size { drawn[y].size == width }
   prove (width > 0) == rows.any(row => chars_of(row).size > 0)
   if Glyph.from_rows(drawn) is some(glyph) {
-    prove not has_only_spaces(rows) or protected_blank == ' '
     proof is_written_if_drawn(glyph, drawn, rows, protected_blank)
     return glyph
   }
@@ -184,7 +183,6 @@ pub fn glyph_for(font: Font, letter: Str) -> read Glyph? {
     )
   } by {
     unicode.utf8_round_trips_text(letter)
-    if is_utf8(unicode.nfc_spec(letter)) { unicode.utf8_round_trips_text(unicode.nfc_spec(letter)) }
   }
 
   claim if is_white_space(letter) { result is not none }

@@ -59,7 +59,6 @@ pub fn Glyph.from_rows(rows: [List<Ink>]) -> Glyph? {
     }
 
     strip = trimmed(row[min(margin, row.size)..])
-    prove strip.is_drawn_as(row, margin)
     width = max(width, strip.indent + strip.ink.size)
     strips.push(strip)
   }

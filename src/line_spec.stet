@@ -81,12 +81,8 @@ pub proof fn marks_have_planned_looks(line: Line, level: Int, x: Int) {
 
   mark = line.canvas.mark(level, x)
   prove accounts_for_all_ink(mark, line.letters, line.columns, level, x)
-  prove every at in 0..line.letters.size {
-    plan.ink_at(line.letters, at, level, x) == ink_of(at, line.letters, line.columns, level, x)
-  }
 
   named_letters_ink(mark, line.letters, line.letters.size, level, x)
-  unfold plan.look_at(line.letters, level, x)
 }
 
 proof fn named_letters_ink(mark: Mark, letters: [Letter], count: Int, level: Int, x: Int) {
@@ -142,9 +138,7 @@ proof fn closest_is_leftmost(
   claim column == plan.leftmost_column(letters[..at], columns, letters[at])
 
   end = plan.end_of(letters[..at], columns)
-  prove limit <= end
   prove canvas.has_room(letters, at, end)
-  prove column <= end
   if at > 0 {
     prove every tried in 0..=column {
       plan.may_follow(letters[..at], columns, letters[at], tried) == (tried == column)
@@ -154,8 +148,6 @@ proof fn closest_is_leftmost(
 
     prove if column < end { range_list(0, end)[column] == column }
   }
-
-  unfold plan.leftmost_column(letters[..at], columns, letters[at])
 }
 
 proof fn room_is_reach(canvas: Canvas, letters: [Letter], columns: [Size], column: Size) {
@@ -201,14 +193,6 @@ proof fn open_is_reach(
 
   claim canvas.is_open(letters, at, ink, level, x)
     == plan.can_reach(letters[..at], columns, letters[at], ink, level, x)
-
-  prove every later: Int {
-    (canvas.mark(level, later) is :blank) == every earlier in 0..at {
-      letters[earlier].ink(level, later - columns[earlier]) is :blank
-    }
-  } by {
-    prove accounts_for_all_ink(canvas.mark(level, later), letters, columns, level, later)
-  }
 
   prove accounts_for_all_ink(canvas.mark(level, x), letters, columns, level, x)
 }

@@ -151,10 +151,5 @@ pub proof fn width_grows(letters: [Letter], count: Int) {
   if count < letters.size {
     before = letters[..letters.size - 1]
     width_grows(before, count)
-    prove identical(before[..count], letters[..count])
-    unfold leftmost_column(before, columns_of(before), letters[letters.size - 1])
-    prove width_of(before) <= width_of(letters)
-  } else {
-    prove identical(letters[..count], letters)
   }
 }

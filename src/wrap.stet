@@ -98,13 +98,7 @@ fn start_after(letters: [Letter], end: Size) -> Size {
 
   // The break takes the place of these spaces.
   var start = end
-  while start < letters.size and letters[start].kind is :space {
-    invariant end <= start <= letters.size
-      and identical(shown(letters[..start]), shown(letters[..end]))
-    invariant every at in end..start { letters[at].kind is :space }
-
-    start += 1
-  }
+  while start < letters.size and letters[start].kind is :space { start += 1 }
 
   start
 }

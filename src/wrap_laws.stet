@@ -97,13 +97,10 @@ proof fn pieces_around_gap(letters: [Letter], end: Int, next: Int, wrap: Wrap) {
     pieces_of(letters[..end], wrap) + pieces_of(letters[next..], wrap),
   )
 
-  if end == letters.size {
-    prove identical(letters[..end], letters)
-  } else {
+  if end < letters.size {
     pieces_around_separator(letters, end, wrap)
     if end + 1 < next {
       pieces_around_gap(letters[end + 1..], 0, next - end - 1, wrap)
-      prove identical(letters[end + 1..][next - end - 1..], letters[next..])
     }
   }
 }
@@ -120,12 +117,6 @@ proof fn pieces_around_separator(letters: [Letter], at: Int, wrap: Wrap) {
   first = letters.find_where(letter => separates(letter, wrap)) else at
   if first < at {
     pieces_around_separator(letters[first + 1..], at - first - 1, wrap)
-    prove letters[..at].find_where(letter => separates(letter, wrap)) == first
-    prove identical(letters[..at][..first], letters[..first])
-    prove identical(letters[..at][first + 1..], letters[first + 1..][..at - first - 1])
-    prove identical(letters[first + 1..][at - first..], letters[at + 1..])
-  } else {
-    prove letters[..at].find_where(letter => separates(letter, wrap)) is none
   }
 }
 
@@ -139,8 +130,6 @@ proof fn only_too_wide_is_refused(letters: [Letter], max_width: Int, wrap: Wrap)
     next = min(end + 1, letters.size)
     only_too_wide_paragraph_is_refused(letters[..end], max_width, wrap)
     only_too_wide_is_refused(letters[next..], max_width, wrap)
-    too_wide_within(letters, 0, end, max_width, wrap)
-    too_wide_within(letters, next, letters.size, max_width, wrap)
   }
 }
 
@@ -158,17 +147,16 @@ proof fn only_too_wide_paragraph_is_refused(letters: [Letter], max_width: Int, w
     too_wide_within(letters, next, letters.size, max_width, wrap)
   } else {
     if letters.size > 0 {
+      // No line fits, so the shortest one that's allowed is too wide.
       end = 1
         + (range_list(1, letters.size)
             .find_where(end => 0 < end < letters.size and may_end(letters, end, wrap))
           else letters.size - 1)
-      prove may_end(letters, end, wrap)
       prove every at in 1..end {
         range_list(1, letters.size)[at - 1] == at and not may_end(letters, at, wrap)
       }
 
       prove not is_line(letters, end, max_width, wrap)
-      prove is_too_wide_at(letters, 0, end, max_width, wrap)
     }
   }
 }
@@ -182,14 +170,4 @@ proof fn too_wide_within(letters: [Letter], from: Int, to: Int, max_width: Int, 
     or letters[from].kind is not :space
 
   claim if is_too_wide(letters[from..to], max_width, wrap) { is_too_wide(letters, max_width, wrap) }
-
-  prove every start in 0..to - from {
-    every end in start + 1..=to - from {
-      if is_too_wide_at(letters[from..to], start, end, max_width, wrap) {
-        is_too_wide_at(letters, from + start, from + end, max_width, wrap)
-      }
-    }
-  } by {
-    prove identical(letters[from..to][start..end], letters[from + start..from + end])
-  }
 }
