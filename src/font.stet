@@ -57,6 +57,10 @@ pub fn Font.new(
   rules: [Rule] = [],
   protected_blank: Char = '$',
 ) -> Font {
+  claim result.name == name and result.ascent == ascent and result.descent == descent
+  claim result.rules == rules and result.protected_blank == protected_blank
+  claim result.glyphs.keys() == [" "] and result.glyphs[" "].stands_apart
+
   Font {
     name,
     ascent,
