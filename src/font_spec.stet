@@ -46,7 +46,11 @@ spec fn is_readable(row: Str, protected_blank: Char) -> Bool {
   }
 }
 
-spec fn chars_of(row: Str) -> [Char] { row.chars.remaining() }
+// Every real row passes this test. A proof's strings needn't, and `chars` is only for those that
+// do.
+spec fn chars_of(row: Str) -> [Char] {
+  if row.size <= Size.max_items() and is_utf8(row) { row.chars.remaining() } else { [] }
+}
 
 proof fn is_written_if_drawn(glyph: Glyph, inks: [List<Ink>], rows: [Str], protected_blank: Char) {
   require glyph.is_drawn_as(inks), inks.size == rows.size

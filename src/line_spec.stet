@@ -123,7 +123,7 @@ proof fn closest_is_leftmost(
 ) {
   spec at = columns.size
 
-  require at < letters.size, is_faithful(canvas, letters, columns)
+  require at < letters.size <= Size.max_items(), is_faithful(canvas, letters, columns)
   require canvas.is_within(plan.end_of(letters[..at], columns))
   require limit
     == if at == 0 {
@@ -153,7 +153,7 @@ proof fn closest_is_leftmost(
 proof fn room_is_reach(canvas: Canvas, letters: [Letter], columns: [Size], column: Size) {
   spec at = columns.size
 
-  require 0 < at < letters.size, is_faithful(canvas, letters, columns)
+  require 0 < at < letters.size <= Size.max_items(), is_faithful(canvas, letters, columns)
 
   claim plan.may_follow(letters[..at], columns, letters[at], column)
     == (plan.is_in_order(letters[at - 1].glyph, columns[at - 1], letters[at].glyph, column)
