@@ -3,6 +3,9 @@
 ## Open questions
 - **Is a space at a line break a protected blank?** I took it not to be: the break replaces the
   spaces at which a line wraps. All other spaces are kept.
+- **Does a font fit if only an earlier break would make it?** I took it not to: each line takes all
+  the words that fit. Where fonts of different heights are mixed, breaking sooner can save rows, so
+  such a banner may be too tall for a `height` that a cleverer wrap would meet.
 - **What if no font fits?** The spec doesn't say. Rendering fails, since a clipped banner could
   show the wrong word or number.
 - **Whose color does a merged cell have?** It has the color of the letter whose character is left
@@ -22,16 +25,19 @@
 
 ## Other rules that a user would notice
 - A cell that has merged takes no third stroke.
-- Nothing slides over or under a space or a substitute, even from a taller font.
+- Nothing slides over or under a space or a substitute, even from a taller font, and even if the
+  space is drawn with strokes.
 - The spaces that begin a paragraph count as part of its first word, so they're never dropped to
-  make it fit. Those that end it are kept if they all fit.
+  make it fit, though `:anywhere` may split them. Those that end it are kept if they all fit, and
+  with `:nowhere` they have to.
 - A line doesn't wrap at a no-break space, or where the style changes within a word.
 - White space that a font lacks, such as a tab, is drawn as its space and isn't reported. A font's
   space is one column wide until you draw another.
 - A final `\n` adds no line, and empty text has no rows. An empty line is as high as its font.
+- A centered line leans left if it can't have the same room on both sides.
 - A line is as high as the fonts on it, and lines have no gap between them.
 - A letter is what a person sees as one character, and both spellings of an accented letter match.
-  Case matters.
+  Case matters. A letter doesn't continue into the next span.
 - A missing letter doesn't make the next font be tried. It's reported once for each font's name, in
   Unicode's composed form (NFC).
 - The plain blanks at a letter's sides are dropped. A letter of only spaces keeps all of them.

@@ -86,6 +86,19 @@ test "each line is only as high as its own fonts" {
   expect render(spans, [big()], Layout { width: 4 }).text() == "|  |\n|--|\n|  |\n\nxx"
 }
 
+test "a line takes all the words that fit, even if an earlier break would save rows" {
+  own = [small()]
+  layout = Layout { width: 9, height: 5 }
+  (first, words) = (Span { text: "x ", style: (), fonts: own }, Span { text: "H H", style: () })
+  expect render([first, words], [big()], layout) fails :too_tall(8)
+  expect render([Span { ..first, text: "x\n" }, words], [big()], layout).rows.size == 5
+}
+
+test "a letter doesn't continue into the next span" {
+  spans = [Span { text: "x", style: 1 }, Span { text: "\u{301}", style: 2 }]
+  expect render(spans, [small()], Layout { width: 9 }).text() == "x?"
+}
+
 test "a word isn't split where its style changes" {
   spans = [Span { text: "x H", style: 1 }, Span { text: "L", style: 2 }]
   expect render(spans, [small()], Layout { width: 3 }).text() == "x\nHL"

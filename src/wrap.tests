@@ -32,6 +32,7 @@ test wrapped {
 
   "ab cd", 5, :nowhere                => "[ab cd]"
   "ab cd", 4, :nowhere                => "too wide"
+  "ab ", 2, :nowhere                  => "too wide"
   "ab\ncd", 2, :nowhere               => "[ab][cd]"
 
   "a bcdef g", 3, :anywhere           => "[a][bcd][ef][g]"
