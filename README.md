@@ -84,22 +84,50 @@ that runs out stays with its last.
 | `missing` | Each letter that a font lacked. It's drawn as the font's U+FFFD, or else its `?`, or else a column of `?`. |
 
 ## What's proved
+These hold for every call that returns. That calls don't panic or run out of memory is only tested.
+
+**From your rows to a font**
+- `Font.add` draws a letter just as your rows say, so no stroke or protected blank is lost or moved.
+  The letters that you added before stay, and both spellings of an accented letter find the new one.
+- It refuses a letter only if the name isn't one letter, or the rows have the wrong height, no
+  columns or a character that can't be a stroke. The font is then unchanged.
+- The first of a font's rules that covers two strokes decides what they become.
+
+**From your spans to the banner's `rows`**
 - No row has more cells than the width, and there are no more rows than the height.
-- On every line, a cell holds one letter's stroke or protected blank, or two strokes that both
-  letters' fonts have a rule to merge, or nothing. No other letter has anything there, so no stroke
-  or protected blank is lost, and each cell knows whose it is. Different fonts share the baseline.
-- Each letter starts and ends to the right of the one before it.
-- Wrapping always ends, and drops or reorders nothing but spaces and line breaks.
+- Every letter but a space or a line break is drawn, in order, in its span's font.
+- Each cell shows one letter's stroke or protected blank, in that letter's style, or two strokes that
+  both letters' fonts merge alike, or nothing. A merged cell has the style of the letter whose stroke
+  shows, or else the later one's. No ink is hidden, cut off or added.
+- Each letter starts and ends to the right of the one before it, and slides as far left as the rules
+  allow, through no other letter's ink. Different fonts share the baseline, and lines are aligned as
+  you asked.
 - A letter that the font lacks gets a substitute that has a visible stroke, and shares no column with
-  its neighbors. The list of missing letters has just those.
-- No font is passed over if the layout succeeds in it.
+  its neighbors. `missing` has just those letters, once for each font's name.
+- Each line takes as many whole words as fit, and the only spaces that are dropped are those after a
+  line's last word. Only `:anywhere` splits a word, and `:nowhere` changes no paragraph. Wrapping
+  always ends.
+- You get the first font that fits. One is passed over only if a part of the text that can't be split
+  is too wide for a line of its own, or if the lines, filled in that way, are too tall. If none fits,
+  the reason is true of the last.
+
+The code is proved to agree with plain definitions of a line (src/plan.stet), of wrapping
+(src/wrap_spec.stet) and of the rows (src/banner_spec.stet). `stet prove --list-claims` lists the
+claims.
 
 ## What's only tested
-- Turning a line's cells into the banner's characters and styles, and the code that hands the text
-  from one of those steps to the next.
-- That letters come as close as they may, that lines break at the best place, and so that a font is
-  found to fit whenever it can. These are compared with a slow model, on generated fonts and texts.
-- What each rule merges, reading a letter's rows, splitting text into letters, and alignment.
+The proofs take the first four of these as they find them.
+- Which pairs each rule covers, and what it makes of them.
+- Splitting a text into letters, and which of those are spaces, no-break spaces and line breaks.
+- Which drawing is a font's substitute, and the shapes of the space and the substitute that a font
+  starts with.
+- Which characters can be strokes. That each stroke is one of them, so one column wide and safe to
+  print, is checked at run time as a letter is added.
+- A banner's `text()`, `runs()` and `width()`, the order of `missing`, and the reason that
+  `Font.add` gives.
 - Reading FIGlet fonts, which was tried on handwritten samples and not on published fonts.
 
-That each stroke is one column wide and safe to print is checked as a letter is added.
+tests/model.tests also compares whole banners with a slow model, on generated fonts and texts. It
+covers every rule, wrap and alignment, up to four preferred fonts, letters beyond ASCII, and fonts
+that draw their own space or substitute. test/importer.sh checks that a program which imports the
+package can prove claims of its own from these.
