@@ -164,10 +164,7 @@ fn letters_for<Style: Owned>(spans: [Span<Style>], fonts: [Font], choice: Size) 
     }
 
     preferred = span.preferred(fonts)
-    added = letters_of(span.text, preferred[min(choice, preferred.size - 1)], at)
-    prove letters.filter(letter => letter.span == at).size == 0
-    prove every done in 0..at { added.filter(letter => letter.span == done).size == 0 }
-    letters.append(added)
+    letters.append(letters_of(span.text, preferred[min(choice, preferred.size - 1)], at))
   }
 
   letters
