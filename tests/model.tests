@@ -1,6 +1,5 @@
 // Compares the package with a slow model, on generated fonts and texts. The model keeps a pile of
 // characters for each cell, and pushes each letter left one column at a time.
-import arrays
 import lettering { Align, Banner, Font, Layout, Missing, NoFit, Rule, Span, Wrap, render }
 import random
 
@@ -349,7 +348,7 @@ fn expect_rows(banner: Banner<Int>, rows: [Row]) {
 
 fn text_of(cells: [(Char, Int?)]) -> Text { cells.map(cell => "{cell.0}").join("") }
 
-fn expect_same(designs: [Design; 4], preference: Preference, pieces: [Piece], layout: Layout) {
+fn expect_same(designs: [Design], preference: Preference, pieces: [Piece], layout: Layout) {
   all_fonts = List.filled_by(4, at => font_of("{at}", designs[at]))
   fonts = preference.map(at => all_fonts[at])
   own_fonts = pieces.map(piece => piece.fonts.map(at => all_fonts[at]))
@@ -463,7 +462,7 @@ fn random_preference(edit rng: random.Rng) -> Preference {
 test "it agrees with the model on crowded lines" (seed: u64) {
   var rng = random.new(seed)
   dots = random_dots(edit rng)
-  designs = arrays.map([0; 4], _ => random_design(edit rng, dots))
+  designs = List.filled_by(4, _ => random_design(edit rng, dots))
   var pieces = List<Piece>()
 
   // Some texts have an indent, which may be wider than a line.
