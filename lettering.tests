@@ -127,6 +127,26 @@ test "no rule merges a visible space away" {
   expect render(spans, [font], Layout { width: 9 }).text() == "aa..aa"
 }
 
+// Returns the one row of a text, in a font whose narrow letters can merge at both edges.
+fn narrow(text: Str, rules: [Rule]) -> Text {
+  var font = Font.new("narrow", 1, rules: rules)
+  for (letter, row) in [("H", "|-|"), ("_", "__"), ("I", "||"), ("l", "|$"), (".", "$.")] {
+    font.add(letter, [row])
+  }
+
+  render([Span { text, style: () }], [font], Layout { width: 80 }).text()
+}
+
+test "a narrow letter isn't merged away" {
+  expect narrow("H_H", classic_rules) == "|-|_|-|"
+  expect narrow("HIH", classic_rules) == "|-|||-|"
+  expect narrow("HlH", classic_rules) == "|-|| |-|"
+  expect narrow("H.H", [:overwrite]) == "|-| .|-|"
+
+  // It still merges on one side, if that leaves it a stroke.
+  expect narrow("H_", classic_rules) == "|-|_" and narrow("_H", classic_rules) == "_|-|"
+}
+
 fn aligned(text: Str, width: Size, align: Align) -> Text {
   plain(text, Layout { width, align }).text()
 }
