@@ -12,7 +12,7 @@ import ./src/banner
 import ./src/font
 import ./src/letter { Letter, letters_of, lists_missing, missing_among, split_into_letters }
 import ./src/line { Line, plans_in }
-import ./src/plan { Plan }
+import ./src/plan { Plan, are_all_seen, columns_of }
 import ./src/rules
 import ./src/wrap
 
@@ -75,7 +75,8 @@ pub fn render<Style: Owned + Copy>(
   claim if succeeds and layout.height is some(max_height) { result.rows.size <= max_height }
 
   // The rows show every letter's ink in its span's style, and nothing else. Strokes share a cell
-  // only by a rule, and `missing` lists just the letters that are drawn with a substitute.
+  // only by a rule, no letter is merged away, and `missing` lists just the letters that are drawn
+  // with a substitute.
   claim if succeeds {
     is_banner_of(result, letters_for(spans, fonts, result.choice), spans, layout)
   }

@@ -18,6 +18,9 @@ pub type Line {
   claim @columns.size == @letters.size and is_faithful(@canvas, @letters, @columns)
   claim are_in_order(@letters, @columns)
 
+  // No letter is merged away.
+  claim plan.are_all_seen(@letters, @columns)
+
   // Each letter is as far left as it may be.
   claim @columns == columns_of(@letters) and @width == width_of(@letters)
 

@@ -105,6 +105,49 @@ pub spec fn can_reach(
   }
 }
 
+// Says whether every letter that has strokes can be seen, when the letters start at `columns`.
+pub spec fn are_all_seen(letters: [Letter], columns: [Int]) -> Bool {
+  opaque
+
+  require columns.size == letters.size
+
+  every at in 0..letters.size { is_seen(letters, columns, at) }
+}
+
+pub spec fn is_seen(letters: [Letter], columns: [Int], at: Int) -> Bool {
+  opaque
+
+  require 0 <= at < letters.size, columns.size == letters.size
+
+  letter = letters[at]
+  not letter.glyph.has_strokes() or any y in 0..letter.glyph.strips.size {
+    any x in 0..letter.glyph.width {
+      is_seen_in(letters, columns, at, y - letter.font.ascent, columns[at] + x)
+    }
+  }
+}
+
+// A letter is seen in a cell that it has a stroke in, if the cell takes its style and would have
+// another character without it.
+pub spec fn is_seen_in(letters: [Letter], columns: [Int], at: Int, level: Int, x: Int) -> Bool {
+  opaque
+
+  require 0 <= at < letters.size, columns.size == letters.size
+
+  :stroke(own) = letters[at].ink(level, x - columns[at]) else return false
+  every other in 0..letters.size {
+    other == at or match letters[other].ink(level, x - columns[other]) {
+      :blank => true
+      :protected => false
+      :stroke(theirs) => if other < at {
+        letters[other].merged(letters[at], theirs, own) != theirs
+      } else {
+        letters[at].merged(letters[other], own, theirs) == own and own != theirs
+      }
+    }
+  }
+}
+
 // What a cell has to show. `inked` has the character, and the span whose style it takes. No cell
 // can show `forbidden`, which is for ink that may not share one.
 pub spec type Look = blank | inked(Char, Int) | forbidden
