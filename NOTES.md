@@ -25,6 +25,9 @@
 
 ## Other rules that a user would notice
 - A cell that has merged takes no third stroke.
+- Where a merge would leave nothing to be seen of some letter, the later letter stays one column
+  further right. A stroke that two letters have alike counts for neither, so a narrow letter may
+  merge on its left and then not on its right.
 - Nothing slides over or under a space or a substitute, even from a taller font, and even if the
   space is drawn with strokes.
 - The spaces that begin a paragraph count as part of its first word, so they're never dropped to

@@ -49,7 +49,8 @@ not. With `protected_blank: ' '`, every letter keeps its whole width, so a clock
 To read a FIGlet font, import `local/lettering/figlet` and call `figlet.parse(name, bytes)`.
 
 With no rules, letters slide until they touch. They overlap by one more column if every pair of
-strokes that would meet has a rule. The first rule that covers a pair decides.
+strokes that would meet has a rule, unless that would leave nothing to be seen of a narrow letter.
+The first rule that covers a pair decides.
 
 | Rule | What merges |
 |-|-|
@@ -99,9 +100,11 @@ These hold for every call that returns. That calls don't panic or run out of mem
 - Each cell shows one letter's stroke or protected blank, in that letter's style, or two strokes that
   both letters' fonts merge alike, or nothing. A merged cell has the style of the letter whose stroke
   shows, or else the later one's. No ink is hidden, cut off or added.
-- Each letter starts and ends to the right of the one before it, and slides as far left as the rules
-  allow, through no other letter's ink. Different fonts share the baseline, and lines are aligned as
-  you asked.
+- No letter is merged away. Each one that has strokes keeps a cell in its own style, which would show
+  something else without it.
+- Each letter starts and ends to the right of the one before it, and slides as far left as these
+  rules allow, through no other letter's ink. Different fonts share the baseline, and lines are
+  aligned as you asked.
 - A letter that the font lacks gets a substitute that has a visible stroke, and shares no column with
   its neighbors. `missing` has just those letters, once for each font's name.
 - Each line takes as many whole words as fit, and the only spaces that are dropped are those after a

@@ -11,8 +11,18 @@ import ./rules { Stroke }
 // What a line has in one cell. Each Size is the position of a letter in the line.
 pub type Mark = blank | protected(Size) | stroke(Size, Stroke) | merged(Merge)
 
-// Two letters' strokes in one cell, which shows `stroke` in the style of the letter `owner`.
-pub data Merge { left: Size, right: Size, stroke: Stroke, owner: Size }
+// Two letters' strokes in one cell, which shows `stroke` in the style of the letter `owner`. If it
+// `is_double`, both letters have that very stroke, so either could be left out unnoticed.
+pub data Merge { left: Size, right: Size, stroke: Stroke, owner: Size, is_double: Bool }
+
+// Says whether a reader can tell from this cell that the letter is there.
+pub fn Mark.reveals(self, letter: Size) -> Bool {
+  match self {
+    :blank | :protected(_) => false
+    :stroke(owner, _) => owner == letter
+    :merged(merge) => merge.owner == letter and not merge.is_double
+  }
+}
 
 pub type Canvas {
   // No row ends with a blank, so a row's size is where the room for the next letter begins.
@@ -63,7 +73,30 @@ fn merge_of(row: [Mark], strip: Strip, letters: [Letter], at: Size) -> Merge? {
   if rules.merge(letters[left].font.rules, left_stroke, right_stroke) != stroke { return none }
 
   owner = if stroke == left_stroke and stroke != right_stroke { left } else { at }
-  Merge { left, right: at, stroke, owner }
+  is_double = stroke == left_stroke and stroke == right_stroke
+  Merge { left, right: at, stroke, owner, is_double }
+}
+
+// Returns the earlier letter that a row of a letter would merge with, if it were drawn at a column.
+pub fn Canvas.merges_with(self, letters: [Letter], at: Size, column: Size, y: Size) -> Size? {
+  strip = letters[at].glyph.strips[y]
+  if strip.ink.is_empty() { return none }
+  mark = try @row(y - letters[at].font.ascent).get(column + strip.indent)
+  if mark is :stroke(earlier, _) { earlier } else { none }
+}
+
+// Returns the mark that a cell would have, if a letter were drawn at a column.
+pub fn Canvas.preview(self, letters: [Letter], at: Size, column: Size, level: Int, x: Int) -> Mark {
+  proved require at < letters.size and @has_room(letters, at, column)
+
+  claim is_drawn_over(@mark(level, x), letters[at].ink(level, x - column), result, letters, at)
+
+  row = @row(level)
+  mark = row.get(x) else :blank
+  strip = letters[at].glyph.strips.get(letters[at].font.ascent + level) else return mark
+  ink = strip.ink.get(x - column - strip.indent) else return mark
+  if x >= row.size { return mark_of(ink, at) }
+  :merged(merge_of(row, strip, letters, at) else panic("the letter slid too far"))
 }
 
 // Adds empty rows until the canvas is as high and as deep as the font.

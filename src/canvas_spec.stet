@@ -84,6 +84,7 @@ pub spec fn Merge.is_permitted(self, letters: [Letter], left: Stroke, right: Str
     and rules.merge(letters[@left].font.rules, left, right) == @stroke
     and rules.merge(letters[@right].font.rules, left, right) == @stroke
     and @owner == if @stroke == right or @stroke != left { @right } else { @left }
+    and @is_double == (left == right and @stroke == left)
 }
 
 // Says whether a letter's ink can slide to a cell from the right, and then stay there.

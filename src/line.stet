@@ -1,7 +1,7 @@
 // Sets letters on one line, sliding each as close as it may come to those before it.
 part line_spec
 
-import ./canvas { Canvas, Mark, room_is_open_cells }
+import ./canvas { Canvas, Mark, is_drawn_over, room_is_open_cells }
 import ./font { Font }
 import ./glyph { Glyph, Ink }
 import ./letter { Letter }
@@ -59,6 +59,7 @@ pub fn Line.fill(letters: [Letter], max_width: Size) -> Line {
   var canvas = Canvas.new(), columns = List<Size>(), width: Size = 0
   for at, letter in letters {
     invariant is_faithful(canvas, letters, columns) and are_in_order(letters, columns)
+    invariant plan.are_all_seen(letters[..at], columns)
     invariant columns.size == at and width <= max_width and canvas.is_within(width)
     invariant width == if at == 0 { 0 } else { columns[at - 1] + letters[at - 1].glyph.width }
     invariant columns == columns_of(letters[..at]) and width == width_of(letters[..at])
@@ -71,8 +72,12 @@ pub fn Line.fill(letters: [Letter], max_width: Size) -> Line {
       first_column_after(letters[at - 1].glyph, columns[at - 1], letter.glyph)
     }
 
-    column = canvas.closest_column(letters, at, limit)
-    proof closest_is_leftmost(canvas, letters, columns, limit, column)
+    closest = canvas.closest_column(letters, at, limit)
+
+    // Letters overlap by one column at most, so one step back undoes every merge.
+    column = if hides_a_letter(canvas, letters, columns, closest) { closest + 1 } else { closest }
+    proof step_back_hides_none(canvas, letters, columns, closest)
+    proof closest_is_leftmost(canvas, letters, columns, limit, closest, column)
     prove identical(letters[..at + 1][..at], letters[..at])
     prove columns_of(letters[..at + 1]) == columns + [column]
     prove width_of(letters[..at + 1]) == column + letter.glyph.width
@@ -87,8 +92,71 @@ pub fn Line.fill(letters: [Letter], max_width: Size) -> Line {
   Line { letters: letters[..columns.size], columns, canvas, width }
 }
 
+// Says whether drawing the next letter at a column would merge away all that can be seen of it, or
+// of an earlier letter.
+fn hides_a_letter(canvas: Canvas, letters: [Letter], columns: [Size], column: Size) -> Bool {
+  proved require is_ready(canvas, letters, columns, column)
+
+  claim result == not plan.are_all_seen(letters[..columns.size + 1], columns + [column])
+
+  at = columns.size
+  for y in 0..letters[at].glyph.strips.size {
+    invariant every done in 0..y {
+      if canvas.merges_with(letters, at, column, done) is some(earlier) {
+        earlier < at and is_seen_with_next(letters, columns, column, earlier)
+      }
+    }
+
+    earlier = canvas.merges_with(letters, at, column, y) else continue
+    proof met_letter_has_strokes(canvas, letters, columns, column, y)
+    if not stays_seen(canvas, letters, columns, column, earlier) { return true }
+  }
+
+  proof earlier_letters_stay_seen(canvas, letters, columns, column)
+  letters[at].glyph.has_strokes() and not stays_seen(canvas, letters, columns, column, at)
+}
+
+// Says whether some cell would reveal the letter `seen`, with the next letter drawn at a column.
+fn stays_seen(
+  canvas: Canvas,
+  letters: [Letter],
+  columns: [Size],
+  column: Size,
+  seen: Size,
+) -> Bool {
+  proved require is_ready(canvas, letters, columns, column)
+  proved require seen <= columns.size and letters[seen].glyph.has_strokes()
+
+  spec drawn = letters[..columns.size + 1]
+  spec placed = columns + [column]
+
+  claim result == is_seen_with_next(letters, columns, column, seen)
+
+  start = if seen < columns.size { columns[seen] } else { column }
+  ascent = letters[seen].font.ascent
+  for y, strip in letters[seen].glyph.strips {
+    invariant every done in 0..y {
+      every x in 0..letters[seen].glyph.width {
+        not plan.is_seen_in(drawn, placed, seen, done - ascent, start + x)
+      }
+    }
+
+    for x in strip.indent..strip.indent + strip.ink.size {
+      invariant every done in 0..x {
+        not plan.is_seen_in(drawn, placed, seen, y - ascent, start + done)
+      }
+
+      mark = canvas.preview(letters, columns.size, column, y - ascent, start + x)
+      proof revealed_is_seen(canvas, letters, columns, column, seen, mark, y - ascent, start + x)
+      if mark.reveals(seen) { return true }
+    }
+  }
+
+  false
+}
+
 // A letter starts and ends to the right of where the one before it does. Otherwise letters that
-// share no row, such as . and ', would pile up or swap, and a thin letter could merge away.
+// share no row, such as . and ', would pile up or swap.
 fn first_column_after(previous: Glyph, previous_column: Size, next: Glyph) -> Size {
   previous_end = previous_column + previous.width
   if previous.stands_apart or next.stands_apart { return previous_end }

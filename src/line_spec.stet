@@ -119,6 +119,7 @@ proof fn closest_is_leftmost(
   letters: [Letter],
   columns: [Size],
   limit: Size,
+  closest: Size,
   column: Size,
 ) {
   spec at = columns.size
@@ -132,13 +133,19 @@ proof fn closest_is_leftmost(
       first_column_after(letters[at - 1].glyph, columns[at - 1], letters[at].glyph)
     }
 
-  require column >= limit and canvas.has_room(letters, at, column)
-  require every earlier in limit..column { not canvas.has_room(letters, at, earlier) }
+  require closest >= limit and is_ready(canvas, letters, columns, closest)
+  require every earlier in limit..closest { not canvas.has_room(letters, at, earlier) }
+  require column
+    == if plan.are_all_seen(letters[..at + 1], columns + [closest]) { closest } else { closest + 1 }
+  require plan.are_all_seen(letters[..at + 1], columns + [column])
 
   claim column == plan.leftmost_column(letters[..at], columns, letters[at])
 
   end = plan.end_of(letters[..at], columns)
-  prove canvas.has_room(letters, at, end)
+  prove canvas.has_room(letters, at, end) and canvas.has_room(letters, at, column)
+  prove closest <= end
+  if closest == end { lone_letter_hides_none(canvas, letters, columns, closest) }
+  prove identical(letters[..at] + [letters[at]], letters[..at + 1])
   if at > 0 {
     prove every tried in 0..=column {
       plan.may_follow(letters[..at], columns, letters[at], tried) == (tried == column)
@@ -155,7 +162,7 @@ proof fn room_is_reach(canvas: Canvas, letters: [Letter], columns: [Size], colum
 
   require 0 < at < letters.size <= Size.max_items(), is_faithful(canvas, letters, columns)
 
-  claim plan.may_follow(letters[..at], columns, letters[at], column)
+  claim plan.can_slide_to(letters[..at], columns, letters[at], column)
     == (plan.is_in_order(letters[at - 1].glyph, columns[at - 1], letters[at].glyph, column)
       and canvas.has_room(letters, at, column))
 
@@ -195,4 +202,184 @@ proof fn open_is_reach(
     == plan.can_reach(letters[..at], columns, letters[at], ink, level, x)
 
   prove accounts_for_all_ink(canvas.mark(level, x), letters, columns, level, x)
+}
+
+// Says whether the canvas shows the letters so far, and has room for the next at a column.
+spec fn is_ready(canvas: Canvas, letters: [Letter], columns: [Size], column: Size) -> Bool {
+  columns.size < letters.size <= Size.max_items()
+    and is_faithful(canvas, letters, columns)
+    and plan.are_all_seen(letters[..columns.size], columns)
+    and canvas.has_room(letters, columns.size, column)
+}
+
+spec fn is_seen_with_next(letters: [Letter], columns: [Size], column: Size, seen: Int) -> Bool {
+  require 0 <= seen <= columns.size < letters.size
+
+  plan.is_seen(letters[..columns.size + 1], columns + [column], seen)
+}
+
+proof fn revealed_is_seen(
+  canvas: Canvas,
+  letters: [Letter],
+  columns: [Size],
+  column: Size,
+  seen: Size,
+  mark: Mark,
+  level: Int,
+  x: Int,
+) {
+  spec at = columns.size
+
+  require seen <= at < letters.size <= Size.max_items(), is_faithful(canvas, letters, columns)
+  require Int.min_value() <= level <= Int.max_value(), Int.min_value() <= x <= Int.max_value()
+  require is_drawn_over(
+    canvas.mark(level, x),
+    letters[at].ink(level, x - column),
+    mark,
+    letters,
+    at,
+  )
+
+  claim mark.reveals(seen) == plan.is_seen_in(letters[..at + 1], columns + [column], seen, level, x)
+
+  prove accounts_for_all_ink(canvas.mark(level, x), letters, columns, level, x)
+}
+
+proof fn met_letter_has_strokes(
+  canvas: Canvas,
+  letters: [Letter],
+  columns: [Size],
+  column: Size,
+  y: Size,
+) {
+  spec at = columns.size
+
+  require is_ready(canvas, letters, columns, column), y < letters[at].glyph.strips.size
+
+  claim if canvas.merges_with(letters, at, column, y) is some(earlier) {
+    earlier < at and letters[earlier].glyph.has_strokes()
+  }
+
+  level = y - letters[at].font.ascent
+  x = column + letters[at].glyph.strips[y].indent
+  prove accounts_for_all_ink(canvas.mark(level, x), letters, columns, level, x)
+}
+
+// Only the letters that the next one merges with can lose a stroke to it.
+proof fn earlier_letters_stay_seen(
+  canvas: Canvas,
+  letters: [Letter],
+  columns: [Size],
+  column: Size,
+) {
+  spec at = columns.size
+
+  require is_ready(canvas, letters, columns, column)
+  require every y in 0..letters[at].glyph.strips.size {
+    if canvas.merges_with(letters, at, column, y) is some(earlier) {
+      earlier < at and is_seen_with_next(letters, columns, column, earlier)
+    }
+  }
+
+  claim every seen in 0..at { is_seen_with_next(letters, columns, column, seen) } by {
+    prove plan.is_seen(letters[..at], columns, seen)
+    if every y in 0..letters[at].glyph.strips.size {
+      canvas.merges_with(letters, at, column, y) != seen
+    } {
+      prove every y in 0..letters[seen].glyph.strips.size {
+        every x in 0..letters[seen].glyph.width {
+          if plan.is_seen_in(
+            letters[..at],
+            columns,
+            seen,
+            y - letters[seen].font.ascent,
+            columns[seen] + x,
+          ) {
+            plan.is_seen_in(
+              letters[..at + 1],
+              columns + [column],
+              seen,
+              y - letters[seen].font.ascent,
+              columns[seen] + x,
+            )
+          }
+        }
+      } by {
+        unmet_stroke_stays(
+          canvas,
+          letters,
+          columns,
+          column,
+          seen,
+          y - letters[seen].font.ascent,
+          columns[seen] + x,
+        )
+      }
+    }
+  }
+}
+
+proof fn unmet_stroke_stays(
+  canvas: Canvas,
+  letters: [Letter],
+  columns: [Size],
+  column: Size,
+  seen: Size,
+  level: Int,
+  x: Int,
+) {
+  spec at = columns.size
+
+  require is_ready(canvas, letters, columns, column), seen < at
+  require Int.min_value() <= level <= Int.max_value(), Int.min_value() <= x <= Int.max_value()
+  require every y in 0..letters[at].glyph.strips.size {
+    canvas.merges_with(letters, at, column, y) != seen
+  }
+
+  claim if plan.is_seen_in(letters[..at], columns, seen, level, x) {
+    plan.is_seen_in(letters[..at + 1], columns + [column], seen, level, x)
+  }
+
+  prove accounts_for_all_ink(canvas.mark(level, x), letters, columns, level, x)
+  y = letters[at].font.ascent + level
+  if letters[at].ink(level, x - column) is not :blank and canvas.mark(level, x) is not :blank {
+    prove canvas.mark(level, x) is :stroke(owner, _)
+      and canvas.merges_with(letters, at, column, y) == owner
+  }
+}
+
+// A letter that merges with no other hides none, and is seen itself.
+proof fn lone_letter_hides_none(canvas: Canvas, letters: [Letter], columns: [Size], column: Size) {
+  spec at = columns.size
+
+  require is_ready(canvas, letters, columns, column)
+  require every y in 0..letters[at].glyph.strips.size {
+    canvas.merges_with(letters, at, column, y) is none
+  }
+
+  claim plan.are_all_seen(letters[..at + 1], columns + [column])
+
+  earlier_letters_stay_seen(canvas, letters, columns, column)
+  next = letters[at]
+  if next.glyph.strips.find_where(strip => strip.ink.any(ink => ink is :stroke(_))) is some(y)
+      and next.glyph.strips[y].ink.find_where(ink => ink is :stroke(_)) is some(offset) {
+    level = y - next.font.ascent
+    x = next.glyph.strips[y].indent + offset
+    prove canvas.merges_with(letters, at, column, y) is none
+    prove canvas.mark(level, column + x) is :blank
+    prove accounts_for_all_ink(:blank, letters, columns, level, column + x)
+    prove plan.is_seen_in(letters[..at + 1], columns + [column], at, level, column + x)
+  }
+
+  prove is_seen_with_next(letters, columns, column, at)
+}
+
+proof fn step_back_hides_none(canvas: Canvas, letters: [Letter], columns: [Size], column: Size) {
+  require is_ready(canvas, letters, columns, column)
+
+  claim if column < Size.largest() {
+    plan.are_all_seen(letters[..columns.size + 1], columns + [column + 1])
+  }
+
+  if column < Size.largest() { lone_letter_hides_none(canvas, letters, columns, column + 1) }
 }

@@ -54,8 +54,16 @@ pub spec fn end_of(letters: [Letter], columns: [Int]) -> Int {
   columns[columns.size - 1] + last.glyph.width
 }
 
-// Says whether the next letter may start at a column, after letters that start at `columns`.
+// Says whether the next letter may start at a column, after letters that start at `columns`. It has
+// to be able to slide there, and must merge no letter away, itself included.
 pub spec fn may_follow(letters: [Letter], columns: [Int], next: Letter, column: Int) -> Bool {
+  require columns.size == letters.size
+
+  can_slide_to(letters, columns, next, column)
+    and are_all_seen(letters + [next], columns + [column])
+}
+
+pub spec fn can_slide_to(letters: [Letter], columns: [Int], next: Letter, column: Int) -> Bool {
   require columns.size == letters.size
 
   last = letters.last() else return true

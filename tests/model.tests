@@ -212,11 +212,29 @@ fn is_allowed(line: [Placed], next: Placed) -> Bool {
     return false
   }
 
-  next.shape.spots.all(spot => {
+  has_room = next.shape.spots.all(spot => {
     column = next.column + spot.column
     deposit = Deposit { char: spot.char, rules: next.shape.design.rules, span: next.shape.span }
     shown(pile_at(line, spot.level, column) + [deposit]) is not none
       and pile_at(line, spot.level, column + 1).is_empty()
+  })
+
+  has_room and are_all_noticed(line + [next])
+}
+
+// Each visible letter must have a cell in its style whose character changes if it's taken away.
+fn are_all_noticed(line: [Placed]) -> Bool {
+  var numbered = copy line
+  for at, edit placed in numbered { placed.shape.span = at }
+  numbered.all(placed => {
+    others = numbered.filter(other => other.shape.span != placed.shape.span)
+    not is_visible(placed.shape.spots) or placed.shape.spots.any(spot => {
+      column = placed.column + spot.column
+      shown(pile_at(numbered, spot.level, column)) is some((char, owner))
+        and owner == placed.shape.span
+        and shown(pile_at(others, spot.level, column)) is some((without, _))
+        and char != without
+    })
   })
 }
 
