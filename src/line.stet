@@ -101,12 +101,6 @@ fn hides_a_letter(canvas: Canvas, letters: [Letter], columns: [Size], column: Si
 
   at = columns.size
   for y in 0..letters[at].glyph.strips.size {
-    invariant every done in 0..y {
-      if canvas.merges_with(letters, at, column, done) is some(earlier) {
-        earlier < at and is_seen_with_next(letters, columns, column, earlier)
-      }
-    }
-
     earlier = canvas.merges_with(letters, at, column, y) else continue
     proof met_letter_has_strokes(canvas, letters, columns, column, y)
     if not stays_seen(canvas, letters, columns, column, earlier) { return true }

@@ -143,9 +143,7 @@ proof fn closest_is_leftmost(
 
   end = plan.end_of(letters[..at], columns)
   prove canvas.has_room(letters, at, end) and canvas.has_room(letters, at, column)
-  prove closest <= end
   if closest == end { lone_letter_hides_none(canvas, letters, columns, closest) }
-  prove identical(letters[..at] + [letters[at]], letters[..at + 1])
   if at > 0 {
     prove every tried in 0..=column {
       plan.may_follow(letters[..at], columns, letters[at], tried) == (tried == column)
@@ -259,10 +257,6 @@ proof fn met_letter_has_strokes(
   claim if canvas.merges_with(letters, at, column, y) is some(earlier) {
     earlier < at and letters[earlier].glyph.has_strokes()
   }
-
-  level = y - letters[at].font.ascent
-  x = column + letters[at].glyph.strips[y].indent
-  prove accounts_for_all_ink(canvas.mark(level, x), letters, columns, level, x)
 }
 
 // Only the letters that the next one merges with can lose a stroke to it.
@@ -365,13 +359,10 @@ proof fn lone_letter_hides_none(canvas: Canvas, letters: [Letter], columns: [Siz
       and next.glyph.strips[y].ink.find_where(ink => ink is :stroke(_)) is some(offset) {
     level = y - next.font.ascent
     x = next.glyph.strips[y].indent + offset
-    prove canvas.merges_with(letters, at, column, y) is none
     prove canvas.mark(level, column + x) is :blank
     prove accounts_for_all_ink(:blank, letters, columns, level, column + x)
     prove plan.is_seen_in(letters[..at + 1], columns + [column], at, level, column + x)
   }
-
-  prove is_seen_with_next(letters, columns, column, at)
 }
 
 proof fn step_back_hides_none(canvas: Canvas, letters: [Letter], columns: [Size], column: Size) {
