@@ -50,6 +50,11 @@ test "code 0 stands in for a letter that's absent or blank" {
   expect drawn(sample(usual_header, "0\n#@\n#@@\n65\n$@\n @@\n"), "A漢") == "##\n##"
 }
 
+test "the Kelvin sign doesn't replace K" {
+  file = sample(usual_header, "75\n|<@\n|\\@@\n0x212A  KELVIN SIGN\no|<@\n |\\@@\n")
+  expect drawn(file, "K") == "|<\n|\\"
+}
+
 test "a file that isn't UTF-8 is read as Latin-1" {
   expect drawn(concat([sample(usual_header, "65\n"), [0xb0], "@\n@@\n"]), "A") == "°\n"
 }
