@@ -1,3 +1,4 @@
+import unicode
 import ./lettering { Layout, Span, render }
 
 // Returns a font file of two rows that has a space, ! and ", and leaves its other letters empty.
@@ -53,6 +54,32 @@ test "code 0 stands in for a letter that's absent or blank" {
 test "the Kelvin sign doesn't replace K" {
   file = sample(usual_header, "75\n|<@\n|\\@@\n0x212A  KELVIN SIGN\no|<@\n |\\@@\n")
   expect drawn(file, "K") == "|<\n|\\"
+}
+
+// Returns each character that Unicode counts as another spelling of a second, along with that one.
+fn other_spellings() -> List<(Char, Char)> {
+  var pairs = List<(Char, Char)>()
+  for code in 0..0x30000 {
+    other = char_of(code) else continue
+    if unicode.nfc("{other}").char_list() is [usual] and usual != other {
+      pairs.push((other, usual))
+    }
+  }
+
+  pairs
+}
+
+test "a letter has its own code's drawing, or else that of another spelling" {
+  pairs = other_spellings()
+  others = pairs.map(((other, _)) => "{Int(other)}\nother@\n@@\n").join("")
+  own = pairs.map(((_, usual)) => "{Int(usual)}\nown@\n@@\n").join("")
+  (tagged, expected) = each((own + others, "own\n"), (others + own, "own\n"), (others, "other\n"))
+  fonts = [parse("sample", sample(usual_header, tagged))]
+  expect pairs.size > 1000
+  for (_, usual) in pairs {
+    expect render([Span { text: "{usual}", style: () }], fonts, Layout { width: 9 }).text()
+      == expected
+  }
 }
 
 test "a file that isn't UTF-8 is read as Latin-1" {
