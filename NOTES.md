@@ -40,9 +40,11 @@
 - A centered line leans left if it can't have the same room on both sides.
 - A line is as high as the fonts on it, and lines have no gap between them.
 - A letter is what a person sees as one character, and both spellings of an accented letter match.
-  Case matters. A letter doesn't continue into the next span.
+  So do the others that Unicode counts as one, such as K and the Kelvin sign. Case matters. A letter
+  doesn't continue into the next span.
 - A missing letter doesn't make the next font be tried. It's reported once for each font's name, in
   Unicode's composed form (NFC).
 - The plain blanks at a letter's sides are dropped. A letter of only spaces keeps all of them.
 - A FIGlet font's two hardblanks never merge, and its blank letters count as missing. If its
-  baseline is outside its rows, its last row is used.
+  baseline is outside its rows, its last row is used. If it draws both K and the Kelvin sign, or
+  another such pair, the usual letter's drawing is used for both.

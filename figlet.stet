@@ -60,9 +60,10 @@ pub fn parse(name: Str, file: [u8]) -> Font fails BadFont {
     header.rules(),
     header.protected_blank(),
   )
+  var added = Set<Text>()
   for code in untagged_codes {
     if at == lines.size { break }
-    add_letter(edit font, header, code, lines, at)
+    add_letter(edit font, edit added, header, code, lines, at)
     at += header.height
   }
 
@@ -71,7 +72,7 @@ pub fn parse(name: Str, file: [u8]) -> Font fails BadFont {
     at += 1
     if tag is some(word) {
       code = read_code(word) else fail BadFont { line: at, problem: :bad_code }
-      add_letter(edit font, header, code, lines, at)
+      add_letter(edit font, edit added, header, code, lines, at)
       at += header.height
     }
   }
@@ -150,8 +151,16 @@ fn read_code(word: Str) -> Int? {
   if word.starts_with("-") { -code } else { code }
 }
 
-// Adds the letter whose rows begin at `lines[at]`.
-fn add_letter(edit font: Font, header: Header, code: Int, lines: [Str], at: Size) fails BadFont {
+// Adds the letter whose rows begin at `lines[at]`. `added` has the letters so far, as they were
+// spelled.
+fn add_letter(
+  edit font: Font,
+  edit added: Set<Text>,
+  header: Header,
+  code: Int,
+  lines: [Str],
+  at: Size,
+) fails BadFont {
   if header.height > lines.size - at { fail BadFont { line: lines.size, problem: :cut_short } }
 
   // No text can ask for a negative code. Code 0 is the font's substitute for missing letters.
@@ -168,9 +177,17 @@ fn add_letter(edit font: Font, header: Header, code: Int, lines: [Str], at: Size
 
   is_blank = rows.all(row => row.char_list().all(char => char == ' ' or char == header.hardblank))
   if rows.all(row => row.is_empty()) or (is_blank and not letter.is_space()) { return }
-  font.add("{letter}", rows.map(row => row[..])) catch refusal {
+
+  // To a Font, the Kelvin sign is another spelling of K, so it would replace the file's own K.
+  spelling = "{letter}"
+  usual = unicode.nfc(spelling)
+  if usual != spelling and added.has(usual) { return }
+
+  font.add(spelling, rows.map(row => row[..])) catch refusal {
     fail BadFont { line: at + 1, problem: :bad_letter(refusal) }
   }
+
+  added.add(spelling)
 }
 
 fn char_of(code: Int) -> Char? { Char.of(try u32.of(code)) }
