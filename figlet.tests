@@ -109,3 +109,7 @@ test refusal {
 
 expect refusal("flf2a$ 1 1 8 0 0\n$@\n漢@")
   == `line 3: can't add the letter "!": U+6f22 isn't a visible character of one column`
+
+test "a font that's cut off in a letter's last row is refused" {
+  expect refusal("flf2a$ 2 2 8 0 0\n$@\n$@@\n|   @\n|__") == "line 5: the font ends too soon"
+}
