@@ -113,3 +113,27 @@ expect refusal("flf2a$ 1 1 8 0 0\n$@\n漢@")
 test "a font that's cut off in a letter's last row is refused" {
   expect refusal("flf2a$ 2 2 8 0 0\n$@\n$@@\n|   @\n|__") == "line 5: the font ends too soon"
 }
+
+test "wherever a font is cut off, it's refused or has only whole letters" {
+  sheet = each(
+    "flf2a$ 1 1 8 0 0\n$@\n|_ _|@\n°°┐@\n",
+    "flf2a$ 2 2 8 0 0\n$@\n$@@\n|    @\n|_ _|@@\n@@@#\n°°┐##\n",
+    sample(usual_header, "0x21  AGAIN\n|   @\n|__ @@\n"),
+  )
+
+  whole = sheet.replace("\n", each("\n", "\r\n"))
+  for size in 0..=whole.size {
+    file = whole.bytes[..size]
+    font = parse("sample", file) catch _ {
+      // Only the last line break may be lost without harm.
+      expect size < whole.trim_end().size
+      continue
+    }
+
+    // A letter may be drawn again further on, so this compares it with the file up to a whole line.
+    complete = whole[..size - 1 + whole.bytes[size - 1..].find_or_end('\n')]
+    for letter in ["!", `"`] {
+      if font.has(letter) { expect drawn(file, letter) == drawn(complete, letter) }
+    }
+  }
+}
