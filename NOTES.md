@@ -48,3 +48,5 @@
 - A FIGlet font's two hardblanks never merge, and its blank letters count as missing. If its
   baseline is outside its rows, its last row is used. If it draws both K and the Kelvin sign, or
   another such pair, the usual letter's drawing is used for both.
+- A FIGlet file that's cut off within a letter is refused. One that ends between letters is read, and
+  the rest count as missing.

@@ -77,7 +77,19 @@ pub fn parse(name: Str, file: [u8]) -> Font fails BadFont {
     }
   }
 
+  // A row that's cut off has no end mark, and would lose its last strokes in place of one.
+  has_last_break = text[text.trim_end().size..].has('\n')
+  if not has_last_break and not ends_with_mark(lines, header) {
+    fail BadFont { line: lines.size, problem: :cut_short }
+  }
+
   font
+}
+
+// Says whether the last row ends as its letter's others do, or if it has none, as the font's first.
+fn ends_with_mark(lines: [Str], header: Header) -> Bool {
+  example = if header.height > 1 { lines.size - 2 } else { 1 + header.comment_lines }
+  end_mark(lines[lines.size - 1]) == end_mark(lines[example])
 }
 
 fn decode(file: [u8]) -> Text {
@@ -193,8 +205,9 @@ fn add_letter(
 fn char_of(code: Int) -> Char? { Char.of(try u32.of(code)) }
 
 // A row ends with one or more of some character, usually @, that shows how wide it is.
+fn end_mark(line: Str) -> Char? { line.trim_end().char_list().last() }
+
 fn without_end_marks(line: Str) -> Str {
-  row = line.trim_end()
-  mark = row.char_list().last() else return row
-  unicode.split_suffix_where(row, char => char == mark).0
+  mark = end_mark(line) else return ""
+  unicode.split_suffix_where(line.trim_end(), char => char == mark).0
 }
