@@ -44,7 +44,8 @@ demo/fonts.stet. Build it with `stet build demo/main.stet -o tmp/demo`, and run 
 `Font.new(name, ascent, descent, rules, protected_blank)` makes a font, and `add(letter, rows)` draws
 a letter in it. `ascent` counts the rows down to the baseline, and `descent` those below it. In a
 row, a space is a blank that neighbors may slide into, and `$` is a protected blank, which they may
-not. With `protected_blank: ' '`, every letter keeps its whole width, so a clock's digits hold still.
+not. With `protected_blank: ' '` and no rules, every letter keeps its whole width, so a clock's digits
+hold still.
 
 To read a FIGlet font, import `local/lettering/figlet` and call `figlet.parse(name, bytes)`.
 

@@ -147,6 +147,16 @@ test "a narrow letter isn't merged away" {
   expect narrow("H_", classic_rules) == "|-|_" and narrow("_H", classic_rules) == "_|-|"
 }
 
+test "digits hold still if their blanks are protected and no rule merges their edges" {
+  (rules, widths) = each((List<Rule>(), [6, 6]), (classic_rules, [5, 6]))
+  var font = Font.new("clock", 1, rules: rules, protected_blank: ' ')
+  font.add("0", ["|_|"])
+  font.add("1", ["  |"])
+  for at, text in ["00", "01"] {
+    expect render([Span { text, style: () }], [font], Layout { width: 9 }).width() == widths[at]
+  }
+}
+
 fn aligned(text: Str, width: Size, align: Align) -> Text {
   plain(text, Layout { width, align }).text()
 }

@@ -49,7 +49,7 @@ BadLetter is Shown {
 
 // Returns a font whose only letter is a space of one column. Every letter has `ascent + descent`
 // rows, in which `protected_blank` marks a blank that neighbors must keep out of. If that's a
-// space, letters keep their whole width, as a clock's digits should.
+// space and there are no rules, letters keep their whole width, as a clock's digits should.
 pub fn Font.new(
   name: Str,
   ascent: Ascent,
