@@ -2,10 +2,23 @@
 
 ## Open questions
 - **Is a space at a line break a protected blank?** I took it not to be: the break replaces the
-  spaces at which a line wraps. All other spaces are kept.
+  spaces at which a line wraps, and those that end a paragraph and don't fit. All other spaces are
+  kept, so a line of only spaces can make a font too wide.
 - **Does a font fit if only an earlier break would make it?** I took it not to: each line takes all
   the words that fit. Where fonts of different heights are mixed, breaking sooner can save rows, so
   such a banner may be too tall for a `height` that a cleverer wrap would meet.
+- **Should one bad letter spoil a FIGlet font?** It does now: the whole font is refused if any
+  letter has a character that can't be a stroke, such as a no-break space, or has a code outside
+  Unicode. The alternative is to count just that letter as missing.
+- **Must a font from a stranger be safe to read?** It isn't now. Short rows are padded to a letter's
+  longest, so a FIGlet file of 24 KB can be made to take 500 MB. Refusing uneven rows would stop
+  that, and would refuse sloppy fonts too.
+- **What is a banner centered in, if there's no real limit on its width?** It's still `width`, and
+  the margin is made of cells, so `:center` or `:right` with `Size.largest()` runs out of memory.
+  The alternative is to let the caller align lines within the widest one.
+- **Is the blank Braille pattern, U+2800, a stroke?** It is now, as Unicode doesn't call it a space.
+  So it can overwrite a visible stroke, or be all that a letter or a substitute has. The alternative
+  is to read it as a blank. Until then, a Braille font can make it its `protected_blank`.
 - **What if no font fits?** The spec doesn't say. Rendering fails, since a clipped banner could
   show the wrong word or number.
 - **Whose color does a merged cell have?** It has the color of the letter whose character is left
@@ -48,5 +61,6 @@
 - A FIGlet font's two hardblanks never merge, and its blank letters count as missing. If its
   baseline is outside its rows, its last row is used. If it draws both K and the Kelvin sign, or
   another such pair, the usual letter's drawing is used for both.
-- A FIGlet file that's cut off within a letter is refused. One that ends between letters is read, and
-  the rest count as missing.
+- A FIGlet file that's cut off within a letter is refused, unless its last row happens to stop at a
+  stroke that's also its end mark. One that ends between letters is read, and the rest count as
+  missing.

@@ -44,10 +44,11 @@ demo/fonts.stet. Build it with `stet build demo/main.stet -o tmp/demo`, and run 
 `Font.new(name, ascent, descent, rules, protected_blank)` makes a font, and `add(letter, rows)` draws
 a letter in it. `ascent` counts the rows down to the baseline, and `descent` those below it. In a
 row, a space is a blank that neighbors may slide into, and `$` is a protected blank, which they may
-not. With `protected_blank: ' '` and no rules, every letter keeps its whole width, so a clock's digits
-hold still.
+not. With `protected_blank: ' '` and no rules, every letter keeps its whole width, so a clock's
+digits hold still.
 
-To read a FIGlet font, import `local/lettering/figlet` and call `figlet.parse(name, bytes)`.
+To read a FIGlet font, import `local/lettering/figlet` and call `figlet.parse(name, bytes)`. Only
+read fonts that you trust, since a small file can be made to take a lot of memory.
 
 With no rules, letters slide until they touch. They overlap by one more column if every pair of
 strokes that would meet has a rule, unless that would leave nothing to be seen of a narrow letter.
@@ -75,7 +76,7 @@ that runs out stays with its last.
 | `width` | The most columns that a row may have. |
 | `height` | The most rows, if there's a limit. |
 | `wrap` | `:between_words` (the default), `:nowhere`, or `:anywhere`, which also splits a word that's wider than a line. `\n` always starts a line. |
-| `align` | `:left` (the default), `:center` or `:right`, within `width`. |
+| `align` | `:left` (the default), `:center` or `:right`, within `width`. The margin is made of cells, so use `:left` with a huge width. |
 
 | In the `Banner` | Meaning |
 |-|-|
@@ -90,7 +91,7 @@ These hold for every call that returns. That calls don't panic or run out of mem
 
 **From your rows to a font**
 - `Font.add` draws a letter just as your rows say, so no stroke or protected blank is lost or moved.
-  The letters that you added before stay, and both spellings of an accented letter find the new one.
+  It replaces that letter in all its Unicode spellings, and the font's other letters stay.
 - It refuses a letter only if the name isn't one letter, or the rows have the wrong height, no
   columns or a character that can't be a stroke. The font is then unchanged.
 - The first of a font's rules that covers two strokes decides what they become.
@@ -101,8 +102,8 @@ These hold for every call that returns. That calls don't panic or run out of mem
 - Each cell shows one letter's stroke or protected blank, in that letter's style, or two strokes that
   both letters' fonts merge alike, or nothing. A merged cell has the style of the letter whose stroke
   shows, or else the later one's. No ink is hidden, cut off or added.
-- No letter is merged away. Each one that has strokes keeps a cell in its own style, which would show
-  something else without it.
+- No letter is merged away. Each one that has strokes keeps a cell in its own style, which would
+  show something else without it.
 - Each letter starts and ends to the right of the one before it, and slides as far left as these
   rules allow, through no other letter's ink. Different fonts share the baseline, and lines are
   aligned as you asked.
@@ -133,5 +134,6 @@ The proofs take the first four of these as they find them.
 
 tests/model.tests also compares whole banners with a slow model, on generated fonts and texts. It
 covers every rule, wrap and alignment, up to four preferred fonts, letters beyond ASCII, and fonts
-that draw their own space or substitute. test/importer.sh checks that a program which imports the
-package can prove claims of its own from these.
+that draw their own space or substitute. tests/narrow.tests looks for lost letters in finished
+banners. test/importer.sh checks that a program which imports the package can prove claims of its
+own from these.
