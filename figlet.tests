@@ -137,3 +137,34 @@ test "wherever a font is cut off, it's refused or has only whole letters" {
     }
   }
 }
+
+// Returns a font file of one row that has a space, ?, K and O, and leaves its other letters empty.
+fn one_row_sample(tagged: Str) -> Text {
+  rows = untagged_codes.map(code => match char_of(code) {
+    some(' ') => "$@\n"
+    some(letter) if letter is '?' | 'K' | 'O' => "{letter}@\n"
+    else => "@\n"
+  })
+
+  "flf2a$ 1 1 8 0 0\n{rows.join("")}{tagged}"
+}
+
+// Returns a text's rows, and the letters that are reported as missing.
+fn drawn_and_missing(file: [u8], text: Str) -> (Text, List<Text>) {
+  banner = render([Span { text, style: () }], [parse("sample", file)], Layout { width: 80 })
+  (banner.text(), banner.missing.map(missing => missing.letter))
+}
+
+const undrawable_letters = "160\n\u{a0}@\n233\n\te@\n0x110000\nx@\n"
+
+test "a letter that can't be drawn is missing, and the rest of the font is read" {
+  file = one_row_sample(undrawable_letters)
+  expect drawn_and_missing(file, "OK é") == ("OK ?", ["é"])
+  expect drawn_and_missing(file, "O\u{a0}K") == ("O K", [])
+}
+
+test "a letter that can't be drawn leaves its earlier drawing, but still needs a code" {
+  expect drawn_and_missing(one_row_sample("{undrawable_letters}75\n漢@\n"), "OK") == ("OK", [])
+  expect refusal(one_row_sample("{undrawable_letters}A\n漢@\n"))
+    == "line 110: a character's code was expected"
+}
