@@ -119,6 +119,7 @@ test "wherever a font is cut off, it's refused or has only whole letters" {
     "flf2a$ 1 1 8 0 0\n$@\n|_ _|@\n°°┐@\n",
     "flf2a$ 2 2 8 0 0\n$@\n$@@\n|    @\n|_ _|@@\n@@@#\n°°┐##\n",
     sample(usual_header, "0x21  AGAIN\n|   @\n|__ @@\n"),
+    sample(usual_header, "0x21  WIDE\n|漢 @\n|__ @@\n0x110000\n|@\n|@@\n"),
   )
 
   whole = sheet.replace("\n", each("\n", "\r\n"))
@@ -167,4 +168,54 @@ test "a letter that can't be drawn leaves its earlier drawing, but still needs a
   expect drawn_and_missing(one_row_sample("{undrawable_letters}75\n漢@\n"), "OK") == ("OK", [])
   expect refusal(one_row_sample("{undrawable_letters}A\n漢@\n"))
     == "line 110: a character's code was expected"
+}
+
+// `letter` is the one that a code stands for, if any. Code 0 stands for the substitute.
+table Code | word: Str                  | letter: Str? {
+  capital  | "75"                       | "K"
+  accented | "0351"                     | "é"
+  question | "63"                       | "?"
+  zero     | "0"                        | "\u{fffd}"
+  negative | "-75"                      | none
+  half     | "0xd800"                   | none
+  beyond   | "0x110000"                 | none
+  wrapping | "0x10000004b"              | none
+  huge     | "99999999999999999999999"  | none
+  tiny     | "-99999999999999999999999" | none
+}
+
+table Row        | text: Str   | can_be_drawn: Bool {
+  letter         | "a"         | true
+  shade          | "░░"        | true
+  no_break_space | "\u{a0}"    | false
+  soft_hyphen    | "b\u{ad}"   | false
+  tab            | "\tc"       | false
+  wide           | "漢"        | false
+  accent         | "d\u{301}"  | false
+  escape         | "\u{1b}[0m" | false
+}
+
+test "each letter has the last of its drawings that can be drawn, or is reported" (
+  entries: List<(Code, Row)>,
+) {
+  var tagged = "", drawings = Map.of_pairs([("K", "K"), ("?", "?")])
+  for (code, row) in entries {
+    tagged.add("{code.word}\n{row.text}@\n")
+    if code.letter is some(letter) and row.can_be_drawn { drawings[letter] = row.text }
+  }
+
+  substitute = drawings.get("\u{fffd}") else drawings["?"]
+  for letter in ["K", "é", "?", "\u{fffd}"] {
+    (shown, missing) = drawn_and_missing(one_row_sample(tagged), letter)
+    expect shown == (drawings.get(letter) else substitute)
+    expect missing == if drawings.has(letter) { [] } else { [letter] }
+  }
+}
+
+test "whatever character one letter is drawn with, the next letter is read" {
+  for code in 0..0x3100 {
+    char = char_of(code) else continue
+    if char == '\n' { continue }
+    expect drawn("flf2a$ 1 1 8 0 0\n$@\n|{char}|@\nok@\n", `"`) == "ok"
+  }
 }
