@@ -7,9 +7,6 @@
 - **Does a font fit if only an earlier break would make it?** I took it not to: each line takes all
   the words that fit. Where fonts of different heights are mixed, breaking sooner can save rows, so
   such a banner may be too tall for a `height` that a cleverer wrap would meet.
-- **Should one bad letter spoil a FIGlet font?** It does now: the whole font is refused if any
-  letter has a character that can't be a stroke, such as a no-break space, or has a code outside
-  Unicode. The alternative is to count just that letter as missing.
 - **Must a font from a stranger be safe to read?** It isn't now. Short rows are padded to a letter's
   longest, so a FIGlet file of 24 KB can be made to take 500 MB. Refusing uneven rows would stop
   that, and would refuse sloppy fonts too.
@@ -30,8 +27,8 @@
 1. Two visible strokes share a cell only when a merging rule permits it.
 2. A protected blank is never squeezed out or drawn over.
 3. No row is wider than I asked for.
-4. Every letter of my text appears, in order. One that the font lacks gets a visible substitute,
-   and I'm told about it.
+4. Every letter of my text appears, in order. One that I can't be shown gets a substitute that I can
+   see, and I'm told about it.
 5. Each stroke keeps its own letter's color, even where letters overlap.
 6. Letters sit as close as the rules allow, and on one baseline.
 7. I get the first of my preferred fonts that fits, wrapped between words.
@@ -61,6 +58,9 @@
 - A FIGlet font's two hardblanks never merge, and its blank letters count as missing. If its
   baseline is outside its rows, its last row is used. If it draws both K and the Kelvin sign, or
   another such pair, the usual letter's drawing is used for both.
+- A FIGlet font is read as if a letter weren't in the file, if the letter has a character that can't
+  be a stroke, or a code that isn't a character's, however large. So an earlier drawing of it stays.
+  A bad header, or a code that isn't a number, refuses the whole font.
 - A FIGlet file that's cut off within a letter is refused, unless its last row happens to stop at a
   stroke that's also its end mark. One that ends between letters is read, and the rest count as
   missing.

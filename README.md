@@ -47,8 +47,9 @@ row, a space is a blank that neighbors may slide into, and `$` is a protected bl
 not. With `protected_blank: ' '` and no rules, every letter keeps its whole width, so a clock's
 digits hold still.
 
-To read a FIGlet font, import `local/lettering/figlet` and call `figlet.parse(name, bytes)`. Only
-read fonts that you trust, since a small file can be made to take a lot of memory.
+To read a FIGlet font, import `local/lettering/figlet` and call `figlet.parse(name, bytes)`. A
+letter that can't be drawn, such as one with a tab or a wide character, is left out. Only read fonts
+that you trust, since a small file can be made to take a lot of memory.
 
 With no rules, letters slide until they touch. They overlap by one more column if every pair of
 strokes that would meet has a rule, unless that would leave nothing to be seen of a narrow letter.

@@ -7,12 +7,12 @@
 pub module
 
 import unicode
-import ./lettering { Ascent, BadLetter, Font, Rule }
+import ./lettering { Ascent, Font, Rule }
 
 // Lines are counted from 1.
 pub data BadFont { line: Int, problem: Problem }
 
-pub type Problem = bad_header | cut_short | bad_code | bad_letter(BadLetter)
+pub type Problem = bad_header | cut_short | bad_code
 
 BadFont is Shown {
   fn text(self) -> Text {
@@ -20,7 +20,6 @@ BadFont is Shown {
       :bad_header => "this isn't a FIGlet font's header"
       :cut_short => "the font ends too soon"
       :bad_code => "a character's code was expected"
-      :bad_letter(refusal) => "{refusal}"
     }
 
     "line {@line}: {reason}"
@@ -43,7 +42,8 @@ const rule_bits = 63
 // The letters that come first in every font, with no code before them.
 const untagged_codes = List.filled_by(95, at => Int(32 + at)) + [196, 214, 220, 228, 246, 252, 223]
 
-// Reads a font file, in UTF-8 or else in Latin-1. Letters that it leaves blank count as missing.
+// Reads a font file, in UTF-8 or else in Latin-1. A letter is left out if it's blank, if it has a
+// character that can't be a stroke, or if its code isn't a character's.
 pub fn parse(name: Str, file: [u8]) -> Font fails BadFont {
   text = decode(file)
   lines = text.trim_prefix("\u{feff}").trim_end().lines()
@@ -150,17 +150,17 @@ fn Header.protected_blank(self) -> Char {
   if (@layout & (kerning_bit | smushing_bit)) == 0 { ' ' } else { @hardblank }
 }
 
-// Reads a number as C writes it: in decimal, in octal after 0, or in hexadecimal after 0x.
+// Reads a number as C writes it: in decimal, in octal after 0, or in hexadecimal after 0x. One
+// that's too large for a Size is still a number, and still isn't a character's code.
 fn read_code(word: Str) -> Int? {
   digits = word.trim_prefix("-").lower_ascii()
   magnitude = try if digits.strip_prefix("0x") is some(hex) {
-    hex.parse_digits(16)
+    hex.bytes.parse_size_clamped(16)
   } else {
-    digits.parse_digits(if digits.starts_with("0") { 8 } else { 10 })
+    digits.bytes.parse_size_clamped(if digits.starts_with("0") { 8 } else { 10 })
   }
 
-  code = try Int.of(magnitude)
-  if word.starts_with("-") { -code } else { code }
+  if word.starts_with("-") { -magnitude } else { magnitude }
 }
 
 // Adds the letter whose rows begin at `lines[at]`. `added` has the letters so far, as they were
@@ -175,13 +175,8 @@ fn add_letter(
 ) fails BadFont {
   if header.height > lines.size - at { fail BadFont { line: lines.size, problem: :cut_short } }
 
-  // No text can ask for a negative code. Code 0 is the font's substitute for missing letters.
-  if code < 0 { return }
-  letter = if code == 0 {
-    '\u{fffd}'
-  } else {
-    char_of(code) else fail BadFont { line: at, problem: :bad_code }
-  }
+  // Code 0 is the font's substitute for missing letters. No text can ask for one outside Unicode.
+  letter = char_of(if code == 0 { 0xfffd } else { code }) else return
 
   rows = lines[at..at + header.height].map(line => {
     without_end_marks(line).replace("{header.hardblank}", "{header.protected_blank()}")
@@ -195,10 +190,8 @@ fn add_letter(
   usual = unicode.nfc(spelling)
   if usual != spelling and added.has(usual) { return }
 
-  font.add(spelling, rows.map(row => row[..])) catch refusal {
-    fail BadFont { line: at + 1, problem: :bad_letter(refusal) }
-  }
-
+  // A letter that's refused leaves the font as it was, with any earlier drawing of it.
+  font.add(spelling, rows.map(row => row[..])) catch _ { return }
   added.add(spelling)
 }
 

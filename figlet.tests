@@ -56,6 +56,10 @@ test "the Kelvin sign doesn't replace K" {
   expect drawn(file, "K") == "|<\n|\\"
 }
 
+test "the Kelvin sign stands in for a K that can't be drawn" {
+  expect drawn(sample(usual_header, "75\n漢@\n@@\n0x212A\no|<@\n@@\n"), "K") == "o|<\n"
+}
+
 // Returns each character that Unicode counts as another spelling of a second, along with that one.
 fn other_spellings() -> List<(Char, Char)> {
   var pairs = List<(Char, Char)>()
@@ -104,11 +108,12 @@ test refusal {
   "flf2a$ 2 1 8 0 0\n$@\n$@@\n|@"         => "line 4: the font ends too soon"
   sample(usual_header, "65")              => "line 207: the font ends too soon"
   sample(usual_header, "A\n|@\n|@@")      => "line 207: a character's code was expected"
-  sample(usual_header, "0xd800\n|@\n|@@") => "line 207: a character's code was expected"
+  sample(usual_header, "0xd800\n|@\n|@@") => "read"
+  sample(usual_header, "0xd800\n|@")      => "line 208: the font ends too soon"
+  sample(usual_header, "99999999999999999999x\n|@\n|@@") => "line 207: a character's code was expected"
 }
 
-expect refusal("flf2a$ 1 1 8 0 0\n$@\n漢@")
-  == `line 3: can't add the letter "!": U+6f22 isn't a visible character of one column`
+expect drawn_and_missing("flf2a$ 1 1 8 0 0\n$@\n漢@", "!") == ("?", ["!"])
 
 test "a font that's cut off in a letter's last row is refused" {
   expect refusal("flf2a$ 2 2 8 0 0\n$@\n$@@\n|   @\n|__") == "line 5: the font ends too soon"
