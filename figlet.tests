@@ -224,3 +224,7 @@ test "whatever character one letter is drawn with, the next letter is read" {
     expect drawn("flf2a$ 1 1 8 0 0\n$@\n|{char}|@\nok@\n", `"`) == "ok"
   }
 }
+
+test "a letter that's drawn with only the blank Braille pattern is missing" {
+  expect drawn_and_missing(one_row_sample("65\n\u{2800}@\n"), "OAK") == ("O?K", ["A"])
+}

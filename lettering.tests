@@ -168,3 +168,35 @@ test aligned {
   "L", 7, :center     => " |\n |\n |___\n"
   "L", 7, :right      => "   |\n   |\n   |___\n"
 }
+
+// Returns "LT" in a Braille font, in which the blanks are the blank Braille pattern.
+fn braille(protected_blank: Char) -> Banner<Char> {
+  var font = Font.new("braille", 2, protected_blank: protected_blank)
+  font.add("L", ["⡇\u{2800}\u{2800}", "⣇⣀⣀"])
+  font.add("T", ["⠉⢹⠉", "\u{2800}⢸\u{2800}"])
+  spans = [Span { text: "L", style: Char('r') }, Span { text: "T", style: Char('g') }]
+  render(spans, [font], Layout { width: 80 })
+}
+
+test "a neighbor slides into a blank Braille pattern" {
+  banner = braille('$')
+  expect banner.text().lines() == ["⡇ ⠉⢹⠉", "⣇⣀⣀⢸"]
+  expect styles(banner).lines() == ["r.ggg", "rrrg"]
+}
+
+test "the blank Braille pattern is protected if it or a space is the protected blank" {
+  banner = braille(each('\u{2800}', ' '))
+  expect banner.text().lines() == ["⡇  ⠉⢹⠉", "⣇⣀⣀ ⢸ "]
+  expect styles(banner).lines() == ["rrrggg", "rrrggg"]
+}
+
+test "the blank Braille pattern wipes out no stroke, and hides no missing letter" {
+  var font = Font.new("braille", 1, rules: [:overwrite])
+  font.add("a", ["⣿⣿"])
+  font.add("b", ["\u{2800}⡇"])
+  font.add("?", ["\u{2800}"])
+  expect render([Span { text: "ab", style: () }], [font], Layout { width: 80 }).text() == "⣿⣿⡇"
+
+  banner = render([Span { text: "axa", style: () }], [font], Layout { width: 80 })
+  expect banner.text() == "⣿⣿?⣿⣿" and banner.missing == [Missing { letter: "x", font: "braille" }]
+}
