@@ -1,3 +1,4 @@
+import random
 import unicode
 import ./lettering { Layout, Span, render }
 
@@ -227,4 +228,41 @@ test "whatever character one letter is drawn with, the next letter is read" {
 
 test "a letter that's drawn with only the blank Braille pattern is missing" {
   expect drawn_and_missing(one_row_sample("65\n\u{2800}@\n"), "OAK") == ("O?K", ["A"])
+}
+
+// Returns a banner of a font's first letters, each in its own style, or else why it was refused.
+fn outcome(file: Str) -> Text {
+  font = parse("sample", file) catch e { return "{e}" }
+  letters = ["!", `"`, " ", "#", "x", "!"]
+  spans = List.filled_by(letters.size, at => Span { text: letters[at], style: at })
+  banner = render(spans, [font], Layout { width: 80 })
+  cells = banner.rows.map(row => row.map(cell => "{cell.char}{cell.style else -1}"))
+  "{cells} {banner.missing}"
+}
+
+test "the blank Braille pattern means what a space does, anywhere in a letter's rows" (seed: u64) {
+  var rng = random.new(seed), spaced = "", dotted = ""
+  height = 1 + rng.below(2)
+  for _ in 0..4 * height {
+    row = List.filled_by(rng.below(4), _ => [" ", " ", "$", "|", "⣿"][rng.below(5)]).join("")
+    for char in "{row}@{" ".repeat(rng.below(2))}\n".chars {
+      spaced.push_char(char)
+      dotted.push_char(if char == ' ' and rng.below(4) > 0 { '\u{2800}' } else { char })
+    }
+  }
+
+  // The file may also stop anywhere in those rows.
+  header = "flf2a$ {height} 1 8 {["-1 0", "0 0", "1 0", "0 0 0 128"][rng.below(4)]}\n"
+  for size in 0..=spaced.char_count() {
+    [expected, found] = [spaced, dotted].map(rows => {
+      outcome(header + rows.char_list()[..size].map(char => "{char}").join(""))
+    }) else panic("there are two files")
+
+    expect found == expected
+  }
+}
+
+test "a font whose hardblank is the blank Braille pattern keeps it as that" {
+  file = "flf2a\u{2800} 1 1 8 {each(0, -1)} 0\n\u{2800}@\n⡇\u{2800}@\n"
+  expect drawn(file, "!!") == "⡇ ⡇ "
 }

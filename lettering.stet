@@ -74,6 +74,13 @@ pub fn render<Style: Owned + Copy>(
 
   claim if succeeds and layout.height is some(max_height) { result.rows.size <= max_height }
 
+  // The blank Braille pattern never passes for a stroke, whether a font or a rule offers it.
+  claim if succeeds {
+    every row in result.rows {
+      every cell in row { cell.char != '\u{2800}' }
+    }
+  }
+
   // The rows show every letter's ink in its span's style, and nothing else. Strokes share a cell
   // only by a rule, no letter is merged away, and `missing` lists just the letters that are drawn
   // with a substitute.

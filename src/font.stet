@@ -136,7 +136,7 @@ fn read_glyph(rows: [Str], protected_blank: Char) -> Glyph fails LetterProblem {
     return glyph
   }
 
-  prove has_only_spaces(rows)
+  prove has_only_spaces(rows, protected_blank)
   gap = drawn.map(row => row.map(_ => Ink.protected))
   glyph = Glyph.from_rows(gap) else fail :no_columns
   proof is_written_if_drawn(glyph, gap, rows, protected_blank)

@@ -18,11 +18,17 @@ spec fn is_ink_at(ink: Ink, rows: [Str], y: Int, x: Int, protected_blank: Char) 
   require 0 <= y < rows.size
 
   if x < 0 or rows.all(row => x >= chars_of(row).size) { return ink is :blank }
-  if has_only_spaces(rows) { return ink is :protected }
+  if has_only_spaces(rows, protected_blank) { return ink is :protected }
   stands_for(chars_of(rows[y]).get(x) else ' ', ink, protected_blank)
 }
 
-spec fn stands_for(char: Char, ink: Ink, protected_blank: Char) -> Bool {
+// The blank Braille pattern means what a space does, unless it's the protected blank.
+spec fn meaning_of(written: Char, protected_blank: Char) -> Char {
+  if written == '\u{2800}' and protected_blank != '\u{2800}' { ' ' } else { written }
+}
+
+spec fn stands_for(written: Char, ink: Ink, protected_blank: Char) -> Bool {
+  char = meaning_of(written, protected_blank)
   match ink {
     :protected => char == protected_blank
     :blank => char != protected_blank and char == ' '
@@ -30,9 +36,9 @@ spec fn stands_for(char: Char, ink: Ink, protected_blank: Char) -> Bool {
   }
 }
 
-spec fn has_only_spaces(rows: [Str]) -> Bool {
+spec fn has_only_spaces(rows: [Str], protected_blank: Char) -> Bool {
   every row in rows {
-    every char in chars_of(row) { char == ' ' }
+    every char in chars_of(row) { meaning_of(char, protected_blank) == ' ' }
   }
 }
 
@@ -42,7 +48,7 @@ spec fn are_drawable(rows: [Str], protected_blank: Char) -> Bool {
 
 spec fn is_readable(row: Str, protected_blank: Char) -> Bool {
   every char in chars_of(row) {
-    char == protected_blank or char == ' ' or rules.is_stroke(char)
+    char == protected_blank or meaning_of(char, protected_blank) == ' ' or rules.is_stroke(char)
   }
 }
 

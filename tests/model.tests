@@ -7,6 +7,7 @@ import random
 table Dot   | char: Char {
   blank     | ' '
   protected | '$'
+  no_dots   | '\u{2800}'
   bar       | '|'
   floor     | '_'
   slash     | '/'
@@ -17,6 +18,12 @@ table Dot   | char: Char {
   less      | '<'
   left_tee  | '┤'
   right_tee | '├'
+}
+
+table ProtectedBlank | char: Char {
+  dollar             | '$'
+  space              | ' '
+  no_dots            | '\u{2800}'
 }
 
 // `letter` is the name that a font knows it by, and that it's reported by.
@@ -55,15 +62,14 @@ type Word = List<Key> where it.size <= 8
 // Every font has the first three of these, and may have the others.
 const drawn_letters: List<Text> = ["a", "\u{e9}", "👩‍👩‍👧", " ", "?", "\u{fffd}"]
 
-// The font has the first `ascent + descent` rows of each drawing. If it `keeps_width`, its
-// protected blank is a space.
+// The font has the first `ascent + descent` rows of each drawing.
 data Design {
   drawings: [Drawing; 3],
   extras: [Drawing?; 3],
   ascent: Size,
   descent: Size,
   rules: Rules,
-  keeps_width: Bool,
+  protected_blank: ProtectedBlank,
 } where 1 <= ascent <= 3 and descent <= 1
 
 // A list of preferred fonts, by their designs' positions.
@@ -94,11 +100,19 @@ fn Design.spots(self, letter: Str) -> List<Spot>? {
   var spots = List<Spot>()
   for y in 0..@ascent + @descent {
     for x, dot in drawing[y] {
-      spots.push(Spot { level: y - @ascent, column: x, char: dot.char })
+      char: Char = if dot is not :no_dots {
+        dot.char
+      } else if @protected_blank is :no_dots {
+        '$'
+      } else {
+        ' '
+      }
+
+      spots.push(Spot { level: y - @ascent, column: x, char })
     }
   }
 
-  if @keeps_width or spots.all(spot => spot.char == ' ') {
+  if @protected_blank is :space or spots.all(spot => spot.char == ' ') {
     for edit spot in spots {
       if spot.char == ' ' { spot.char = '$' }
     }
@@ -337,7 +351,7 @@ fn real_rules(rule: Merging) -> List<Rule> {
 }
 
 fn font_of(name: Str, design: Design) -> Font {
-  protected_blank: Char = if design.keeps_width { ' ' } else { '$' }
+  protected_blank = design.protected_blank.char
   rules = design.rules.flat_map(rule => real_rules(rule))
   var font = Font.new(name, design.ascent, design.descent, rules, protected_blank)
   for letter in drawn_letters {
@@ -462,14 +476,19 @@ fn random_design(edit rng: random.Rng, dots: [Dot]) -> Design {
     ascent: 1 + rng.below(3),
     descent: rng.below(2),
     rules: List.filled_by(rng.below(4), _ => Merging.all[rng.below(Merging.all.size)]),
-    keeps_width: rng.below(8) == 0,
+    protected_blank: match rng.below(8) {
+      0 => :space
+      1 => :no_dots
+      else => :dollar
+    },
   }
 }
 
 // Each run has only a few of the strokes, so that letters often meet in ways that a rule covers.
 fn random_dots(edit rng: random.Rng) -> List<Dot> {
-  first = 2 + rng.below(Dot.all.size - 3)
-  [:blank, :protected, Dot.all[first], Dot.all[first + 1], Dot.all[2 + rng.below(Dot.all.size - 2)]]
+  blank: Dot = if rng.below(3) == 0 { :no_dots } else { :blank }
+  first = 3 + rng.below(Dot.all.size - 4)
+  [blank, :protected, Dot.all[first], Dot.all[first + 1], Dot.all[3 + rng.below(Dot.all.size - 3)]]
 }
 
 fn random_preference(edit rng: random.Rng) -> Preference {
