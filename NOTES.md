@@ -13,9 +13,6 @@
 - **What is a banner centered in, if there's no real limit on its width?** It's still `width`, and
   the margin is made of cells, so `:center` or `:right` with `Size.largest()` runs out of memory.
   The alternative is to let the caller align lines within the widest one.
-- **Is the blank Braille pattern, U+2800, a stroke?** It is now, as Unicode doesn't call it a space.
-  So it can overwrite a visible stroke, or be all that a letter or a substitute has. The alternative
-  is to read it as a blank. Until then, a Braille font can make it its `protected_blank`.
 - **What if no font fits?** The spec doesn't say. Rendering fails, since a clipped banner could
   show the wrong word or number.
 - **Whose color does a merged cell have?** It has the color of the letter whose character is left
@@ -32,6 +29,7 @@
 5. Each stroke keeps its own letter's color, even where letters overlap.
 6. Letters sit as close as the rules allow, and on one baseline.
 7. I get the first of my preferred fonts that fits, wrapped between words.
+8. A blank never takes the place of a visible stroke.
 
 ## Other rules that a user would notice
 - A cell that has merged takes no third stroke.
@@ -55,6 +53,9 @@
 - A missing letter doesn't make the next font be tried. It's reported once for each font's name, in
   Unicode's composed form (NFC).
 - The plain blanks at a letter's sides are dropped. A letter of only spaces keeps all of them.
+- The blank Braille pattern, U+2800, is also dropped after a FIGlet row's end mark, as a space is.
+  It's not a `Stroke`, so a `:pair` rule can't have it. In the text that's rendered, it's an
+  ordinary letter, which a font may lack.
 - A FIGlet font's two hardblanks never merge, and its blank letters count as missing. If its
   baseline is outside its rows, its last row is used. If it draws both K and the Kelvin sign, or
   another such pair, the usual letter's drawing is used for both.

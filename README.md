@@ -45,7 +45,8 @@ demo/fonts.stet. Build it with `stet build demo/main.stet -o tmp/demo`, and run 
 a letter in it. `ascent` counts the rows down to the baseline, and `descent` those below it. In a
 row, a space is a blank that neighbors may slide into, and `$` is a protected blank, which they may
 not. With `protected_blank: ' '` and no rules, every letter keeps its whole width, so a clock's
-digits hold still.
+digits hold still. The blank Braille pattern, U+2800, means just what a space does in a row, unless
+you make it the protected blank.
 
 To read a FIGlet font, import `local/lettering/figlet` and call `figlet.parse(name, bytes)`. A
 letter that can't be drawn, such as one with a tab or a wide character, is left out. Only read fonts
@@ -91,8 +92,9 @@ that runs out stays with its last.
 These hold for every call that returns. That calls don't panic or run out of memory is only tested.
 
 **From your rows to a font**
-- `Font.add` draws a letter just as your rows say, so no stroke or protected blank is lost or moved.
-  It replaces that letter in all its Unicode spellings, and the font's other letters stay.
+- `Font.add` draws a letter just as your rows say, so no stroke or protected blank is lost or moved,
+  and U+2800 is read as a space unless it's the protected blank. It replaces that letter in all its
+  Unicode spellings, and the font's other letters stay.
 - It refuses a letter only if the name isn't one letter, or the rows have the wrong height, no
   columns or a character that can't be a stroke. The font is then unchanged.
 - The first of a font's rules that covers two strokes decides what they become.
@@ -102,7 +104,7 @@ These hold for every call that returns. That calls don't panic or run out of mem
 - Every letter but a space or a line break is drawn, in order, in its span's font.
 - Each cell shows one letter's stroke or protected blank, in that letter's style, or two strokes that
   both letters' fonts merge alike, or nothing. A merged cell has the style of the letter whose stroke
-  shows, or else the later one's. No ink is hidden, cut off or added.
+  shows, or else the later one's. No ink is hidden, cut off or added, and no cell has U+2800.
 - No letter is merged away. Each one that has strokes keeps a cell in its own style, which would
   show something else without it.
 - Each letter starts and ends to the right of the one before it, and slides as far left as these

@@ -8,6 +8,7 @@ pub module
 
 import unicode
 import ./lettering { Ascent, Font, Rule }
+import ./src/rules { braille_blank }
 
 // Lines are counted from 1.
 pub data BadFont { line: Int, problem: Problem }
@@ -45,9 +46,11 @@ const untagged_codes = List.filled_by(95, at => Int(32 + at)) + [196, 214, 220, 
 // Reads a font file, in UTF-8 or else in Latin-1. A letter is left out if it's blank, if it has a
 // character that can't be a stroke, or if its code isn't a character's.
 pub fn parse(name: Str, file: [u8]) -> Font fails BadFont {
-  text = decode(file)
-  lines = text.trim_prefix("\u{feff}").trim_end().lines()
-  header = read_header(lines.first() else "") else fail BadFont { line: 1, problem: :bad_header }
+  decoded = decode(file)
+  text = decoded.trim_prefix("\u{feff}")
+  header = read_header(text.lines().first() else "")
+    else fail BadFont { line: 1, problem: :bad_header }
+  lines = header.trim_end(text).lines()
 
   // This comes before the font is made, whose memory grows with the height that the header claims.
   var at = 1 + header.comment_lines
@@ -78,7 +81,7 @@ pub fn parse(name: Str, file: [u8]) -> Font fails BadFont {
   }
 
   // A row that's cut off has no end mark, and would lose its last strokes in place of one.
-  has_last_break = text[text.trim_end().size..].has('\n')
+  has_last_break = text[header.trim_end(text).size..].has('\n')
   if not has_last_break and not ends_with_mark(lines, header) {
     fail BadFont { line: lines.size, problem: :cut_short }
   }
@@ -89,7 +92,7 @@ pub fn parse(name: Str, file: [u8]) -> Font fails BadFont {
 // Says whether the last row ends as its letter's others do, or if it has none, as the font's first.
 fn ends_with_mark(lines: [Str], header: Header) -> Bool {
   example = if header.height > 1 { lines.size - 2 } else { 1 + header.comment_lines }
-  end_mark(lines[lines.size - 1]) == end_mark(lines[example])
+  end_mark(lines[lines.size - 1], header) == end_mark(lines[example], header)
 }
 
 fn decode(file: [u8]) -> Text {
@@ -150,6 +153,20 @@ fn Header.protected_blank(self) -> Char {
   if (@layout & (kerning_bit | smushing_bit)) == 0 { ' ' } else { @hardblank }
 }
 
+// Drops the white space at the end of a row or of the file. The blank Braille pattern goes with it,
+// unless it's the hardblank.
+fn Header.trim_end(self, text: Str) -> Str {
+  var rest = text.trim_end()
+  if @hardblank == braille_blank { return rest }
+  while rest.strip_suffix("\u{2800}") is some(before) {
+    decreases rest.size
+
+    rest = before.trim_end()
+  }
+
+  rest
+}
+
 // Reads a number as C writes it: in decimal, in octal after 0, or in hexadecimal after 0x. One
 // that's too large for a Size is still a number, and still isn't a character's code.
 fn read_code(word: Str) -> Int? {
@@ -179,10 +196,11 @@ fn add_letter(
   letter = char_of(if code == 0 { 0xfffd } else { code }) else return
 
   rows = lines[at..at + header.height].map(line => {
-    without_end_marks(line).replace("{header.hardblank}", "{header.protected_blank()}")
+    without_end_marks(line, header).replace("{header.hardblank}", "{header.protected_blank()}")
   })
 
-  is_blank = rows.all(row => row.char_list().all(char => char == ' ' or char == header.hardblank))
+  blanks = [' ', braille_blank, header.hardblank]
+  is_blank = rows.all(row => row.char_list().all(char => blanks.has(char)))
   if rows.all(row => row.is_empty()) or (is_blank and not letter.is_space()) { return }
 
   // To a Font, the Kelvin sign is another spelling of K, so it would replace the file's own K.
@@ -198,9 +216,9 @@ fn add_letter(
 fn char_of(code: Int) -> Char? { Char.of(try u32.of(code)) }
 
 // A row ends with one or more of some character, usually @, that shows how wide it is.
-fn end_mark(line: Str) -> Char? { line.trim_end().char_list().last() }
+fn end_mark(line: Str, header: Header) -> Char? { header.trim_end(line).char_list().last() }
 
-fn without_end_marks(line: Str) -> Str {
-  mark = end_mark(line) else return ""
-  unicode.split_suffix_where(line.trim_end(), char => char == mark).0
+fn without_end_marks(line: Str, header: Header) -> Str {
+  mark = end_mark(line, header) else return ""
+  unicode.split_suffix_where(header.trim_end(line), char => char == mark).0
 }

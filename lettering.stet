@@ -75,11 +75,7 @@ pub fn render<Style: Owned + Copy>(
   claim if succeeds and layout.height is some(max_height) { result.rows.size <= max_height }
 
   // The blank Braille pattern never passes for a stroke, whether a font or a rule offers it.
-  claim if succeeds {
-    every row in result.rows {
-      every cell in row { cell.char != '\u{2800}' }
-    }
-  }
+  claim if succeeds { banner.has_no_braille_blank(result.rows) }
 
   // The rows show every letter's ink in its span's style, and nothing else. Strokes share a cell
   // only by a rule, no letter is merged away, and `missing` lists just the letters that are drawn
@@ -134,6 +130,7 @@ fn render_choice<Style: Owned + Copy>(
 
   claim succeeds == fits(chosen, layout)
   claim if fails reason { is_true_of(reason, chosen, layout) }
+  claim if succeeds { banner.has_no_braille_blank(result.rows) }
   claim if succeeds {
     result.choice == choice and is_banner_of(result, chosen, spans, layout)
   }

@@ -63,6 +63,7 @@ pub fn paint<Style: Owned + Copy>(
   claim every row in result { row.size <= width }
   claim result.size == lines.sum(line => line.canvas.rows.size)
   claim shows(result, plans_in(lines), styles, width, align)
+  claim has_no_braille_blank(result)
 
   var rows = List<List<Cell<Style>>>()
   for done, line in lines {

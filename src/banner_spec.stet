@@ -16,6 +16,12 @@ pub spec fn shows<Style: Owned>(
     and shows_line(rows[top..], last, styles, margin_of(last, width, align))
 }
 
+pub spec fn has_no_braille_blank<Style: Owned>(rows: [List<Cell<Style>>]) -> Bool {
+  every row in rows {
+    every cell in row { cell.char != '\u{2800}' }
+  }
+}
+
 spec fn margin_of(plan: Plan, width: Int, align: Align) -> Int {
   match align {
     :left => 0

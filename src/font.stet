@@ -4,7 +4,7 @@ part font_spec
 import unicode
 import unicode/forms
 import ./glyph { Glyph, Ink }
-import ./rules { Rule, Stroke }
+import ./rules { Rule, Stroke, braille_blank }
 
 // The rows from a font's top down to the one that its letters stand on, including that one.
 pub type Ascent = Size where it >= 1
@@ -83,8 +83,9 @@ fn column_of(ink: Ink, ascent: Ascent, descent: Size) -> Glyph {
 pub fn Font.height(self) -> Int { @ascent + @descent }
 
 // Adds a letter, or replaces it. Its rows go top first, and short ones are padded with spaces. If
-// they have only spaces, all of those are protected. The letter U+FFFD, or failing that
-// "?", also stands in for the letters that the font lacks.
+// they have only spaces, all of those are protected. The blank Braille pattern, U+2800, counts as
+// a space, unless it's the protected blank. The letter U+FFFD, or failing that "?", also stands in
+// for the letters that the font lacks.
 pub fn Font.add(edit self, letter: Str, rows: [Str]) fails BadLetter {
   claim if fails { identical(self, old self) }
   claim succeeds
@@ -161,7 +162,10 @@ fn read_row(row: Str, width: Size, protected_blank: Char) -> List<Ink> fails Let
 
 fn read_ink(char: Char, protected_blank: Char) -> Ink fails LetterProblem {
   if char == protected_blank { return :protected }
-  if char == ' ' { return :blank }
+  if char == ' ' or char == braille_blank {
+    return if protected_blank == ' ' { :protected } else { :blank }
+  }
+
   :stroke(Stroke.of(char) else fail :bad_character(char))
 }
 

@@ -19,7 +19,7 @@ test "a letter keeps its whole width if the protected blank is a space" {
 
 test "a letter with no strokes is a gap, as wide as its protected blanks or else its rows" {
   var font = Font.new("small", 2)
-  font.add(" ", each(["   ", ""], [" $$ ", "  $$"]))
+  font.add(" ", each(["   ", ""], ["\u{2800} \u{2800}", ""], [" $$ ", "  $$"]))
   glyph = try glyph_for(font, each(" ", "\t", "\u{a0}"))
   expect glyph.width == 3 and glyph.stands_apart and not glyph.has_strokes()
 }

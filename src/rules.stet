@@ -5,9 +5,13 @@ import unicode
 // wide, and a font can't send commands to the terminal.
 pub type Stroke = Char where is_stroke(it)
 
+// Braille art uses this for its blanks, though Unicode doesn't call it a space.
+pub const braille_blank: Char = '\u{2800}'
+
 pub fn is_stroke(char: Char) -> Bool {
   unicode.char_width(char) == 1
     and not char.is_space()
+    and char != braille_blank
     and not char.is_unsafe_to_print()
     and not unicode.is_default_ignorable(char)
 }

@@ -4,6 +4,8 @@ test is_stroke {
   '\u{e0b0}' => true  // Icon fonts use private characters.
   ' '        => false
   '\u{a0}'   => false
+  '\u{2800}' => false
+  '\u{2801}' => true
   '\t'       => false
   '\u{1b}'   => false
   '\u{301}'  => false
