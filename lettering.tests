@@ -200,3 +200,32 @@ test "the blank Braille pattern wipes out no stroke, and hides no missing letter
   banner = render([Span { text: "axa", style: () }], [font], Layout { width: 80 })
   expect banner.text() == "⣿⣿?⣿⣿" and banner.missing == [Missing { letter: "x", font: "braille" }]
 }
+
+// Renders at width 4, preferring a font of two rows if `has_large` is true.
+fn in_four_columns(text: Str, wrap: Wrap, has_large: Bool = false) -> Banner<()> {
+  var large = Font.new("large", 2), little = Font.new("little", 1)
+  for (letter, row) in [("a", "AA"), ("b", "BB"), (" ", "  ")] { large.add(letter, [row, row]) }
+  for letter in ["a", "b"] { little.add(letter, [letter]) }
+  fonts: List<Font> = if has_large { [large, little] } else { [little] }
+  render([Span { text, style: () }], fonts, Layout { width: 4, wrap })
+}
+
+test "a line of only spaces keeps them if they fit, and is otherwise empty" {
+  wrap = each(Wrap.between_words, :anywhere)
+  expect in_four_columns("ab\n      \nab", wrap).text() == "ab\n\nab"
+  expect in_four_columns("ab\n  \nab", wrap).text() == "ab\n  \nab"
+}
+
+expect in_four_columns("ab\n      \nab", :nowhere) fails :too_wide
+expect in_four_columns("ab\n  \nab", :nowhere).text() == "ab\n  \nab"
+
+test "a line of only spaces doesn't make a smaller font be used" {
+  banner = in_four_columns("ab\n   \nab", each(Wrap.between_words, :anywhere), has_large: true)
+  expect banner.choice == 0 and banner.text().lines() == ["AABB", "AABB", "", "", "AABB", "AABB"]
+}
+
+test "a line of spaces that doesn't fit is as high as the font of its first space" {
+  (first, later, height) = each(([big()], [small()], 4), ([small()], [big()], 1))
+  spans = [Span { text: " ", style: (), fonts: first }, Span { text: "  \n", style: () }]
+  expect render(spans, later, Layout { width: 2 }).rows == List.filled(height, List<Cell<()>>())
+}
