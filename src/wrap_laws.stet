@@ -24,8 +24,17 @@ spec fn pieces_on(plans: [Plan], wrap: Wrap) -> [List<Letter>] {
   plans.flat_map(plan => pieces_of(plan.letters, wrap))
 }
 
-// Says whether some part of the text that can't be split is too wide even for a line of its own.
+// Says whether some paragraph is to blame for a text that's too wide. Unless wrapping is off, one
+// of only spaces never is.
 pub spec fn is_too_wide(letters: [Letter], max_width: Int, wrap: Wrap) -> Bool {
+  any paragraph in pieces_of(letters, :nowhere) {
+    has_too_wide_part(paragraph, max_width, wrap)
+      and (wrap is :nowhere or paragraph.any(letter => letter.kind is not :space))
+  }
+}
+
+// Says whether some part of the text that can't be split is too wide even for a line of its own.
+spec fn has_too_wide_part(letters: [Letter], max_width: Int, wrap: Wrap) -> Bool {
   any start in 0..letters.size {
     any end in start + 1..=letters.size { is_too_wide_at(letters, start, end, max_width, wrap) }
   }
@@ -138,7 +147,7 @@ proof fn only_too_wide_paragraph_is_refused(letters: [Letter], max_width: Int, w
   decreases letters.size
 
   claim if paragraph_plans(letters, max_width, wrap) is none {
-    is_too_wide(letters, max_width, wrap)
+    has_too_wide_part(letters, max_width, wrap)
   }
 
   if line_end(letters, max_width, wrap) is some(end) {
@@ -169,5 +178,7 @@ proof fn too_wide_within(letters: [Letter], from: Int, to: Int, max_width: Int, 
     or letters[from - 1].kind is :line_break
     or letters[from].kind is not :space
 
-  claim if is_too_wide(letters[from..to], max_width, wrap) { is_too_wide(letters, max_width, wrap) }
+  claim if has_too_wide_part(letters[from..to], max_width, wrap) {
+    has_too_wide_part(letters, max_width, wrap)
+  }
 }

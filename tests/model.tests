@@ -291,6 +291,15 @@ fn rows_of(line: [Placed], layout: Layout) -> List<Row> {
 }
 
 fn paragraph_rows(shapes: [Shape], layout: Layout) -> List<Row> fails NoFit {
+  has_only_spaces = shapes.all(shape => shape.is_space())
+  if has_only_spaces and layout.wrap is not :nowhere and width_of(slide(shapes)) > layout.width {
+    return List.filled(shapes[0].design.ascent + shapes[0].design.descent, Row())
+  }
+
+  wrapped_rows(shapes, layout)
+}
+
+fn wrapped_rows(shapes: [Shape], layout: Layout) -> List<Row> fails NoFit {
   if shapes.is_empty() { return [] }
   var fitting = List<Int>()
   for end in 1..=shapes.size {
@@ -311,7 +320,7 @@ fn paragraph_rows(shapes: [Shape], layout: Layout) -> List<Row> fails NoFit {
   var rest = shapes[end..]
   follows_word = shapes[..end].any(shape => not shape.is_space())
   while follows_word and rest.first() is some(next) and next.is_space() { rest = rest[1..] }
-  rows_of(slide(shapes[..end]), layout) + paragraph_rows(rest, layout)
+  rows_of(slide(shapes[..end]), layout) + wrapped_rows(rest, layout)
 }
 
 // `designs` has the one that each piece is drawn in.
@@ -495,6 +504,10 @@ fn random_preference(edit rng: random.Rng) -> Preference {
   List.filled_by(1 + rng.below(4), _ => Position(rng.below(4)))
 }
 
+fn random_piece(edit rng: random.Rng, keys: Word) -> Piece {
+  Piece { keys, fonts: if rng.below(5) == 0 { random_preference(edit rng) } else { [] } }
+}
+
 // Generated inputs lean toward short texts and empty letters, in which little merges.
 test "it agrees with the model on crowded lines" (seed: u64) {
   var rng = random.new(seed)
@@ -509,10 +522,7 @@ test "it agrees with the model on crowded lines" (seed: u64) {
 
   for _ in 0..12 {
     key = Key.all[rng.below([3, 3, 6, Key.all.size][rng.below(4)])]
-    pieces.push(Piece {
-      keys: [key],
-      fonts: if rng.below(5) == 0 { random_preference(edit rng) } else { [] },
-    })
+    pieces.push(random_piece(edit rng, [key]))
   }
 
   layout = Layout {
@@ -522,5 +532,19 @@ test "it agrees with the model on crowded lines" (seed: u64) {
     align: Align.all[rng.below(3)],
   }
 
+  expect_same(designs, random_preference(edit rng), pieces, layout)
+}
+
+test "it agrees with the model on lines of spaces, in mixed fonts" (seed: u64) {
+  var rng = random.new(seed)
+  dots = random_dots(edit rng)
+  designs = List.filled_by(4, _ => random_design(edit rng, dots))
+  keys: List<Key> = [:space, :space, :space, :tab, :line_break, :line_break, :a, :no_break_space]
+  pieces = List.filled_by(rng.below(12), _ => {
+    key = keys[rng.below(keys.size)]
+    random_piece(edit rng, List.filled(1 + rng.below(2), key))
+  })
+
+  layout = Layout { width: rng.below(10), wrap: each(Wrap.all), align: Align.all[rng.below(3)] }
   expect_same(designs, random_preference(edit rng), pieces, layout)
 }
