@@ -2,8 +2,8 @@
 
 ## Open questions
 - **Is a space at a line break a protected blank?** I took it not to be: the break replaces the
-  spaces at which a line wraps, and those that end a paragraph and don't fit. All other spaces are
-  kept, so a line of only spaces can make a font too wide.
+  spaces at which a line wraps, and those that end a paragraph and don't fit. A line of only spaces
+  becomes empty if they don't fit. All other spaces are kept.
 - **Does a font fit if only an earlier break would make it?** I took it not to: each line takes all
   the words that fit. Where fonts of different heights are mixed, breaking sooner can save rows, so
   such a banner may be too tall for a `height` that a cleverer wrap would meet.
@@ -30,6 +30,7 @@
 6. Letters sit as close as the rules allow, and on one baseline.
 7. I get the first of my preferred fonts that fits, wrapped between words.
 8. A blank never takes the place of a visible stroke.
+9. Unless wrapping is off, a line of only spaces never makes a font too wide.
 
 ## Other rules that a user would notice
 - A cell that has merged takes no third stroke.
@@ -38,9 +39,12 @@
   merge on its left and then not on its right.
 - Nothing slides over or under a space or a substitute, even from a taller font, and even if the
   space is drawn with strokes.
-- The spaces that begin a paragraph count as part of its first word, so they're never dropped to
-  make it fit, though `:anywhere` may split them. Those that end it are kept if they all fit, and
+- The spaces before a paragraph's first word count as part of it, so they're never dropped to make
+  it fit, though `:anywhere` may split them. Those after its last word are kept if they all fit, and
   with `:nowhere` they have to.
+- A paragraph of only spaces keeps them if they all fit, and with `:nowhere` they have to. Otherwise
+  it becomes one empty line, as high as the font of its first space. Tabs count as spaces here, but
+  no-break spaces make a word.
 - A line doesn't wrap at a no-break space, or where the style changes within a word.
 - White space that a font lacks, such as a tab, is drawn as its space and isn't reported. A font's
   space is one column wide until you draw another.

@@ -113,11 +113,13 @@ These hold for every call that returns. That calls don't panic or run out of mem
 - A letter that the font lacks gets a substitute that has a visible stroke, and shares no column with
   its neighbors. `missing` has just those letters, once for each font's name.
 - Each line takes as many whole words as fit, and the only spaces that are dropped are those after a
-  line's last word. Only `:anywhere` splits a word, and `:nowhere` changes no paragraph. Wrapping
-  always ends.
+  line's last word, and those of a paragraph that has nothing else and doesn't fit. That becomes one
+  empty line, as high as the font of its first space. Only `:anywhere` splits a word, and `:nowhere`
+  changes no paragraph. Wrapping always ends.
 - You get the first font that fits. One is passed over only if a part of the text that can't be split
   is too wide for a line of its own, or if the lines, filled in that way, are too tall. If none fits,
-  the reason is true of the last.
+  the reason is true of the last. Unless wrapping is off, a paragraph of only spaces never makes a
+  font too wide.
 
 The code is proved to agree with plain definitions of a line (src/plan.stet), of wrapping
 (src/wrap_spec.stet) and of the rows (src/banner_spec.stet). `stet prove --list-claims` lists the

@@ -48,12 +48,25 @@ pub fn lines_of(letters: [Letter], max_width: Size, wrap: Wrap) -> List<Line>? {
       rest[min(size + 1, rest.size)..],
       letters[min(start + size + 1, letters.size)..],
     )
-    if size == 0 { lines.push(Line.empty(rest[0].font)) }
-    lines.append(try paragraph_lines(rest[..size], max_width, wrap))
+    if size == 0 or is_overlong_gap(rest[..size], max_width, wrap) {
+      lines.push(Line.empty(rest[0].font))
+    } else {
+      lines.append(try paragraph_lines(rest[..size], max_width, wrap))
+    }
+
     start += size + 1
   }
 
   lines
+}
+
+// Says whether a paragraph has only spaces, which don't fit and may be dropped.
+fn is_overlong_gap(paragraph: [Letter], max_width: Size, wrap: Wrap) -> Bool {
+  claim result == loses_its_spaces(paragraph, max_width, wrap)
+
+  wrap is not :nowhere
+    and paragraph.all(letter => letter.kind is :space)
+    and Line.fill(paragraph, max_width).letters.size < paragraph.size
 }
 
 // Returns the lines of a text that has no line breaks of its own.

@@ -38,9 +38,16 @@ test wrapped {
   "a bcdef g", 3, :anywhere           => "[a][bcd][ef][g]"
   "a bcd", 3, :anywhere               => "[a][bcd]"
   "     ab", 2, :anywhere             => "[  ][  ][ a][b]"
-  "   ", 2, :anywhere                 => "[  ][ ]"
   "aW", 2, :anywhere                  => "too wide"
   "a", 0, :anywhere                   => "too wide"
+
+  // A paragraph of only spaces is kept whole or left empty. No-break spaces make a word.
+  "  ", 2, :between_words             => "[  ]"
+  "   ", 2, :between_words            => "[]"
+  "   ", 2, :anywhere                 => "[]"
+  "   ", 2, :nowhere                  => "too wide"
+  " \r\n\t\n", 0, :anywhere           => "[][]"
+  "\u{a0}\u{a0}", 1, :between_words   => "too wide"
 }
 
 test "an empty line is as high as its font" {

@@ -75,7 +75,12 @@ proof fn pieces_stay_whole(letters: [Letter], max_width: Int, wrap: Wrap) {
   if letters.size > 0 {
     end = letters.find_where(letter => letter.kind is :line_break) else letters.size
     next = min(end + 1, letters.size)
-    paragraph_pieces_stay_whole(letters[..end], max_width, wrap)
+    if loses_its_spaces(letters[..end], max_width, wrap) {
+      pieces_around_gap(letters[..end], 0, end, wrap)
+    } else {
+      paragraph_pieces_stay_whole(letters[..end], max_width, wrap)
+    }
+
     pieces_stay_whole(letters[next..], max_width, wrap)
     pieces_around_gap(letters, end, next, wrap)
   }

@@ -8,13 +8,20 @@ pub spec fn plans_for(letters: [Letter], max_width: Int, wrap: Wrap) -> [Plan]? 
 
   if letters.is_empty() { return [] }
   end = letters.find_where(letter => letter.kind is :line_break) else letters.size
-  first = if end == 0 {
+  first = if end == 0 or loses_its_spaces(letters[..end], max_width, wrap) {
     [empty_plan(letters[0].font)]
   } else {
     try paragraph_plans(letters[..end], max_width, wrap)
   }
 
   followed_by(first, plans_for(letters[min(end + 1, letters.size)..], max_width, wrap))
+}
+
+// A paragraph of only spaces becomes an empty line if they don't fit, unless wrapping is off.
+spec fn loses_its_spaces(paragraph: [Letter], max_width: Int, wrap: Wrap) -> Bool {
+  wrap is not :nowhere
+    and (every letter in paragraph { letter.kind is :space })
+    and width_of(paragraph) > max_width
 }
 
 spec fn paragraph_plans(letters: [Letter], max_width: Int, wrap: Wrap) -> [Plan]? {

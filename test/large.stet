@@ -24,5 +24,13 @@ fn main() {
     61,
   )
   check("one gap", "0{" ".repeat(letter_count)}0", Layout { width: 80 }, 10, 7)
+  check("only spaces", " ".repeat(letter_count), Layout { width: 80 }, 5, 0)
+  check(
+    "lines of spaces",
+    "  \n".repeat(letter_count / 3),
+    Layout { width: 1 },
+    letter_count / 3 * 5,
+    0,
+  )
   check("empty lines", "\n".repeat(letter_count), Layout { width: 80 }, letter_count * 5, 0)
 }
