@@ -266,3 +266,13 @@ test "a font whose hardblank is the blank Braille pattern keeps it as that" {
   file = "flf2a\u{2800} 1 1 8 {each(0, -1)} 0\n\u{2800}@\n⡇\u{2800}@\n"
   expect drawn(file, "!!") == "⡇ ⡇ "
 }
+
+test "the hardblank is the one that the header names, and $ is then a stroke" {
+  file = "flf2a% 1 1 8 {each(0, -1)} 0\n%@\n$%$@\n"
+  expect drawn(file, "!!") == "$ $$ $"
+}
+
+test "the seven letters after ~ are Ä, Ö, Ü, ä, ö, ü and ß, in that order" {
+  file = "flf2a$ 1 1 8 0 0\n$@\n{"@\n".repeat(94)}1@\n2@\n3@\n4@\n5@\n6@\n7@\n"
+  expect drawn(file, "ÄÖÜäöüß") == "1234567"
+}
