@@ -1,24 +1,7 @@
 # Notes
 
 ## Open questions
-- **Is a space at a line break a protected blank?** I took it not to be: the break replaces the
-  spaces at which a line wraps, and those that end a paragraph and don't fit. A line of only spaces
-  becomes empty if they don't fit. All other spaces are kept.
-- **Does a font fit if only an earlier break would make it?** I took it not to: each line takes all
-  the words that fit. Where fonts of different heights are mixed, breaking sooner can save rows, so
-  such a banner may be too tall for a `height` that a cleverer wrap would meet.
-- **Must a font from a stranger be safe to read?** It isn't now. Short rows are padded to a letter's
-  longest, so a FIGlet file of 24 KB can be made to take 500 MB. Refusing uneven rows would stop
-  that, and would refuse sloppy fonts too.
-- **What is a banner centered in, if there's no real limit on its width?** It's still `width`, and
-  the margin is made of cells, so `:center` or `:right` with `Size.largest()` runs out of memory.
-  The alternative is to let the caller align lines within the widest one.
-- **What if no font fits?** The spec doesn't say. Rendering fails, since a clipped banner could
-  show the wrong word or number.
-- **Whose color does a merged cell have?** It has the color of the letter whose character is left
-  showing. If that's both letters or neither, it has the later letter's.
-- **Whose rules apply between two fonts?** Rules belong to a font, so strokes of two fonts merge
-  only if both fonts' rules give the same character.
+None.
 
 ## Rules that must always hold
 1. Two visible strokes share a cell only when a merging rule permits it.
@@ -33,12 +16,24 @@
 9. Unless wrapping is off, a line of only spaces never makes a font too wide.
 
 ## Other rules that a user would notice
+- If no font fits, rendering fails, since a clipped banner could show the wrong word or number.
+- Fonts are the caller's own, and trusted. Short rows are padded to a letter's longest, so a small
+  FIGlet file can be made to take a lot of memory. README.md has to warn of that.
+- A banner is aligned within its `width`, and the margin is made of cells, so `:center` or `:right`
+  with a huge width runs out of memory. README.md has to warn of that too.
+- A merged cell has the color of the letter whose character is left showing. If that's both letters
+  or neither, it has the later letter's.
+- Rules belong to a font, so strokes of two fonts merge only if both fonts' rules give the same
+  character.
 - A cell that has merged takes no third stroke.
 - Where a merge would leave nothing to be seen of some letter, the later letter stays one column
   further right. A stroke that two letters have alike counts for neither, so a narrow letter may
   merge on its left and then not on its right.
 - Nothing slides over or under a space or a substitute, even from a taller font, and even if the
   space is drawn with strokes.
+- A break replaces the spaces at which a line wraps, so those aren't protected blanks.
+- Each line takes all the words that fit, even if an earlier break would save rows. So a banner of
+  mixed fonts may be too tall for a `height` that a cleverer wrap would meet.
 - The spaces before a paragraph's first word count as part of it, so they're never dropped to make
   it fit, though `:anywhere` may split them. Those after its last word are kept if they all fit, and
   with `:nowhere` they have to.

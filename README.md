@@ -135,10 +135,11 @@ The proofs take the first four of these as they find them.
   print, is checked at run time as a letter is added.
 - A banner's `text()`, `runs()` and `width()`, the order of `missing`, and the reason that
   `Font.add` gives.
-- Reading FIGlet fonts, which was tried on handwritten samples and not on published fonts.
+- Reading FIGlet fonts, including which of their letters are left out. That was tried on handwritten
+  and generated files, and not on published fonts.
 
 tests/model.tests also compares whole banners with a slow model, on generated fonts and texts. It
-covers every rule, wrap and alignment, up to four preferred fonts, letters beyond ASCII, and fonts
-that draw their own space or substitute. tests/narrow.tests looks for lost letters in finished
-banners. test/importer.sh checks that a program which imports the package can prove claims of its
-own from these.
+covers every rule, wrap and alignment, up to four preferred fonts, letters beyond ASCII, lines of
+spaces, and fonts that draw their own space or substitute, or use U+2800. tests/narrow.tests looks
+for lost letters in finished banners. test/importer.sh checks that a program which imports the
+package can prove claims of its own from these.
