@@ -52,9 +52,9 @@ None.
 - A missing letter doesn't make the next font be tried. It's reported once for each font's name, in
   Unicode's composed form (NFC).
 - The plain blanks at a letter's sides are dropped. A letter of only spaces keeps all of them.
-- The blank Braille pattern, U+2800, is also dropped after a FIGlet row's end mark, as a space is.
-  It's not a `Stroke`, so a `:pair` rule can't have it. In the text that's rendered, it's an
-  ordinary letter, which a font may lack.
+- The blank Braille pattern, U+2800, means a space in a FIGlet letter too, even after a row's end
+  mark, unless it's the hardblank. It's not a `Stroke`, so a `:pair` rule can't have it. In the text
+  that's rendered, it's an ordinary letter, which a font may lack.
 - A FIGlet font's two hardblanks never merge, and its blank letters count as missing. If its
   baseline is outside its rows, its last row is used. If it draws both K and the Kelvin sign, or
   another such pair, the usual letter's drawing is used for both.
