@@ -14,6 +14,9 @@ None.
 7. I get the first of my preferred fonts that fits, wrapped between words.
 8. A blank never takes the place of a visible stroke.
 9. Unless wrapping is off, a line of only spaces never makes a font too wide.
+10. Every field of a board stays inside its own column, which is in the same place in every entry.
+11. A board keeps every rule that a banner must. Its letters are in order, and close, within each
+    field. Those of different fields never slide together or merge, even with no gap.
 
 ## Other rules that a user would notice
 - If no font fits, rendering fails, since a clipped banner could show the wrong word or number.
@@ -51,6 +54,7 @@ None.
   doesn't continue into the next span.
 - A missing letter doesn't make the next font be tried. It's reported once for each font's name, in
   Unicode's composed form (NFC).
+- Only a space and U+2800 are plain blanks, however blank another character looks.
 - The plain blanks at a letter's sides are dropped. A letter of only spaces keeps all of them.
 - The blank Braille pattern, U+2800, means a space in a FIGlet letter too, even after a row's end
   mark, unless it's the hardblank. It's not a `Stroke`, so a `:pair` rule can't have it. In the text
@@ -64,3 +68,26 @@ None.
 - A FIGlet file that's cut off within a letter is refused, unless its last row happens to stop at a
   stroke that's also its end mark. One that ends between letters is read, and the rest count as
   missing.
+
+### Boards
+- A column starts as wide as its widest line when nothing wraps, spaces included, or its least width
+  if that's more. It never narrows below its least width, or so far that one of its fields would be
+  too wide as a banner with its wrap.
+- While the columns and gaps are too wide, the widest column that may still narrow loses a cell, and
+  in a tie the rightmost does. The height plays no part in that, so a board may be too tall for a
+  `height` that other widths would meet.
+- A column keeps that width even if its wrapped lines are shorter, and an empty one keeps its gaps.
+  So a board with no text can still be too wide.
+- The columns and gaps are aligned as one block, which leans left when it's centered.
+- The first lines of an entry's fields share a baseline, and are as high and as deep as their fonts.
+  So do the second lines, and so on. A field that has run out of lines adds nothing.
+- An entry with no text takes no rows and no gap. A space or a `\n` counts as text.
+- An entry with too many fields is refused before anything else, even if the extra ones are empty.
+  I'm told the first such entry, counted from 0.
+- Gaps lie only between columns and between entries. Gaps and margins have no style, and rows aren't
+  padded on the right.
+- The whole board makes one choice of font, and its gaps count toward its width and height. Missing
+  letters are reported once for the board, in order of entry and then field.
+- Gaps and least widths take memory as margins do, so huge ones can run out of it, unless the width
+  or the height refuses them. README.md has to warn of that. A board that needs more rows than an
+  Int can count is said to need the largest Int.
