@@ -148,3 +148,42 @@ fn last_word_end(letters: [Letter], limit: Size) -> Size? {
 
   none
 }
+
+// Returns the least width at which a text isn't too wide. With `nowhere`, that's the width of its
+// widest line.
+pub fn width_needed(letters: [Letter], wrap: Wrap) -> Size {
+  var needed: Size = 0
+  for paragraph in letters.split_where(letter => letter.kind is :line_break) {
+    needed = max(needed, paragraph_width_needed(paragraph, wrap))
+  }
+
+  needed
+}
+
+fn paragraph_width_needed(letters: [Letter], wrap: Wrap) -> Size {
+  if wrap is :nowhere { return unwrapped_width(letters) }
+
+  // Nothing slides past a space, so a word is as wide by itself as it is anywhere on a line.
+  var needed: Size = 0, start = 0
+  while first_word_end(letters[start..]) is some(size) {
+    word = letters[start..start + size]
+    width = if wrap is :anywhere {
+      word.map(letter => letter.glyph.width).max() else 0
+    } else {
+      unwrapped_width(word)
+    }
+
+    needed = max(needed, width)
+    start += start_after(letters[start..], size)
+  }
+
+  needed
+}
+
+// Returns the position after the first word, or none if there are only spaces.
+fn first_word_end(letters: [Letter]) -> Size? {
+  start = try letters.find_where(letter => letter.kind is not :space)
+  start + (letters[start..].find_where(letter => letter.kind is :space) else letters.size - start)
+}
+
+fn unwrapped_width(letters: [Letter]) -> Size { Line.fill(letters, Size.largest()).width }
