@@ -24,6 +24,13 @@ test "a letter with no strokes is a gap, as wide as its protected blanks or else
   expect glyph.width == 3 and glyph.stands_apart and not glyph.has_strokes()
 }
 
+test "another character that looks blank is a stroke" {
+  char: Char = each('\u{1d159}', '\u{13441}')
+  var font = Font.new("small", 1)
+  font.add("a", ["{char}"])
+  expect glyph_for(font, "a")?.strips == [strip(0, [:stroke(char)])]
+}
+
 test "both spellings of an accented letter find it" {
   var font = Font.new("small", 1)
   font.add(each("\u{e9}", "e\u{301}"), ["E"])
