@@ -84,7 +84,7 @@ pub fn paint<Style: Owned + Copy>(
   rows
 }
 
-fn Align.indent(self, spare_columns: Size) -> Size {
+pub fn Align.indent(self, spare_columns: Size) -> Size {
   match self {
     :left => 0
     :center => spare_columns / 2

@@ -1,0 +1,76 @@
+// Shares out a board's width among its columns.
+import ./banner { Align }
+import ./letter { Letter }
+import ./wrap { Wrap, width_needed }
+
+// How one of a board's columns sets out its fields. With a `least_width`, a field can change
+// without moving its neighbors.
+pub data Column { align: Align = :left, wrap: Wrap = :between_words, least_width: Size = 0 }
+
+// Where a column is. `start` is its first cell in every row, counting from 0.
+pub data Place { start: Size, width: Size }
+
+// A column starts `most` cells wide, and may narrow to `least`.
+pub data Range { least: Size, most: Size } where least <= most
+
+// Returns each column's range. An entry has the letters of each of its fields.
+pub fn ranges_of(entries: [List<List<Letter>>], columns: [Column]) -> List<Range> {
+  var ranges = columns.map(column => Range { least: column.least_width, most: column.least_width })
+  for entry in entries {
+    for at, letters in entry {
+      ranges[at] = Range {
+        least: max(ranges[at].least, width_needed(letters, columns[at].wrap)),
+        most: max(ranges[at].most, width_needed(letters, :nowhere)),
+      }
+    }
+  }
+
+  ranges
+}
+
+// Returns each column's place, or none if they can't narrow enough to fit in the width.
+pub fn places_of(ranges: [Range], gap: Size, width: Size, align: Align) -> List<Place>? {
+  room = try Size.of(width - i128(gap) * max(ranges.size - 1, 0))
+  widths = try widths_within(ranges, room)
+  var places = List<Place>(), start: Int = align.indent(room - widths.sum())
+  for column_width in widths {
+    places.push(Place { start, width: column_width })
+    start += column_width + gap
+  }
+
+  places
+}
+
+// The rule is that the widest column that may still narrow loses a cell, or the rightmost in a tie,
+// until they all fit. Doing that cell by cell would be slow with many columns. It ends with them
+// cut down to one cap, except that the leftmost of those that were cut have a cell more.
+fn widths_within(ranges: [Range], room: Size) -> List<Size>? {
+  if total_under(ranges, 0) > room { return none }
+  cap = highest_cap(ranges, room)
+  var widths = List<Size>(), spare = room - total_under(ranges, cap)
+  for range in ranges {
+    width = range.width_under(if spare > 0 { cap + 1 } else { cap })
+    spare -= width - range.width_under(cap)
+    widths.push(width)
+  }
+
+  widths
+}
+
+// Returns the highest cap, up to `room`, under which the columns fit in it.
+fn highest_cap(ranges: [Range], room: Size) -> Size {
+  var low: Size = 0, high = room
+  while low < high {
+    middle = (low + high + 1) / 2
+    if total_under(ranges, middle) <= room { low = middle } else { high = middle - 1 }
+  }
+
+  low
+}
+
+// Huge least widths can add up to more than an Int holds.
+fn total_under(ranges: [Range], cap: Int) -> i128 {
+  ranges.sum(range => i128(range.width_under(cap)))
+}
+
+fn Range.width_under(self, cap: Int) -> Size { max(@least, min(cap, @most)) }
