@@ -92,7 +92,7 @@ pub fn Align.indent(self, spare_columns: Size) -> Size {
   }
 }
 
-fn paint_row<Style: Owned + Copy>(
+pub fn paint_row<Style: Owned + Copy>(
   marks: [Mark],
   indent: Size,
   line: Line,

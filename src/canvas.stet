@@ -36,7 +36,7 @@ pub fn Canvas.new() -> Canvas { Canvas { rows: [], ascent: 0 } }
 
 // Returns a row by its level, which is 0 just under the baseline and grows downward. Every font
 // counts levels that way, which is what aligns them.
-fn Canvas.row(self, level: Int) -> [Mark] {
+pub fn Canvas.row(self, level: Int) -> [Mark] {
   if -@ascent <= level < @rows.size - @ascent { @rows[@ascent + level] } else { [] }
 }
 
