@@ -2,13 +2,15 @@
 //
 // Make a Font, add its letters, and pass it to `render` with spans of styled text. The letters
 // slide together as far as the font's rules allow, and come back as rows of characters in their
-// styles.
+// styles. `render_board` does the same for many texts, which it sets out in columns.
 
 pub module
 
-part lettering_spec
+part lettering_board, lettering_spec
 
 import ./src/banner
+import ./src/board { Block }
+import ./src/column
 import ./src/font
 import ./src/letter { Letter, letters_of, lists_missing, missing_among, split_into_letters }
 import ./src/line { Line, plans_in }
@@ -107,13 +109,17 @@ pub fn render<Style: Owned + Copy>(
     }
   }
 
-  if spans.any(span => span.preferred(fonts).is_empty()) { fail :no_font }
-  last_choice = spans.map(span => span.preferred(fonts).size - 1).max() else 0
+  last_choice = last_choice_for(spans, fonts)
   for choice in 0..last_choice {
     return render_choice(spans, fonts, choice, layout) catch _ { continue }
   }
 
   render_choice(spans, fonts, last_choice, layout)
+}
+
+fn last_choice_for<Style: Owned>(spans: [Span<Style>], fonts: [Font]) -> Size fails NoFit {
+  if spans.any(span => span.preferred(fonts).is_empty()) { fail :no_font }
+  spans.map(span => span.preferred(fonts).size - 1).max() else 0
 }
 
 fn Span.preferred(self, fonts: [Font]) -> [Font] {

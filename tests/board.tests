@@ -1,0 +1,149 @@
+// Tries boards as a caller would. In the expected rows, a dot is a space.
+import lettering {
+  Board, BoardLayout, Column, Entry, Font, Missing, Span, TooManyFields, render_board,
+}
+
+fn small() -> Font {
+  var font = Font.new("small", 1)
+  for char in "abcdefghijklmnopqrstuvwxyz0123456789".chars { font.add("{char}", ["{char}"]) }
+  font
+}
+
+fn large() -> Font {
+  var font = Font.new("large", 2)
+  font.add("a", ["AA", "AA"])
+  font.add("b", ["BB", "BB"])
+  font
+}
+
+// Each field is one span, with no style.
+fn plain(
+  texts: [List<Text>],
+  columns: [Column],
+  layout: BoardLayout,
+  fonts: [Font] = [small()],
+) -> Board<()> {
+  entries: List<Entry<()>> = texts.map(entry => entry.map(text => [Span { text, style: () }]))
+  render_board(entries, columns, fonts, layout)
+}
+
+fn rows<Style: Owned>(board: Board<Style>) -> List<Text> {
+  board.banner.rows.map(row => row.map(cell => "{cell.char}").join("").replace(" ", "."))
+}
+
+fn starts(board: Board<()>) -> List<Int> { board.columns.map(place => Int(place.start)) }
+fn widths(board: Board<()>) -> List<Int> { board.columns.map(place => Int(place.width)) }
+
+const services: List<List<Text>> = [["api", "up", "7"], ["mailer", "down", "120"]]
+const aligned: List<Column> = [Column {}, Column { align: :center }, Column { align: :right }]
+const two: List<Column> = [Column {}, Column {}]
+const three: List<Column> = [Column {}, Column {}, Column {}]
+
+test "each field is aligned in a column that's as wide as its widest" {
+  board = plain(services, aligned, BoardLayout { width: 80 })
+  expect rows(board) == ["api......up.....7", "mailer..down..120"]
+  expect starts(board) == [0, 8, 14] and widths(board) == [6, 4, 3]
+}
+
+test "a board is aligned as one block, and its gaps count toward its height" {
+  columns = aligned[..2] + [Column { align: :right, least_width: 5 }]
+  layout = BoardLayout { width: 24, align: :center, entry_gap: 1 }
+  board = plain(services, columns, layout)
+  expect rows(board) == ["..api......up.......7", "", "..mailer..down....120"]
+  expect starts(board) == [2, 10, 16]
+  expect plain(services, columns, BoardLayout { ..layout, height: 3 }) == board
+  expect plain(services, columns, BoardLayout { ..layout, height: 2 }) fails :too_tall(3)
+}
+
+const phrases: List<List<Text>> = [["aa bb cc", "dd ee ff"]]
+
+test "the widest column narrows first, and the rightmost in a tie" {
+  at_17 = plain(phrases, two, BoardLayout { width: 17 })
+  expect widths(at_17) == [8, 7] and rows(at_17) == ["aa.bb.cc..dd.ee", "..........ff"]
+  at_16 = plain(phrases, two, BoardLayout { width: 16 })
+  expect widths(at_16) == [7, 7] and rows(at_16) == ["aa.bb....dd.ee", "cc.......ff"]
+  expect plain(phrases, two, BoardLayout { width: 5 }) fails :too_wide
+}
+
+test "a column that doesn't wrap doesn't narrow" {
+  columns = [Column { wrap: :nowhere }, Column {}]
+  board = plain(phrases, columns, BoardLayout { width: 12 })
+  expect widths(board) == [8, 2]
+  expect rows(board) == ["aa.bb.cc..dd", "..........ee", "..........ff"]
+  expect plain(phrases, columns, BoardLayout { width: 11 }) fails :too_wide
+}
+
+test "the whole board steps down to the first font that fits" {
+  texts: List<List<Text>> = [["a", "b"], ["ab", "ab"]]
+  fonts = [large(), small()]
+  first = plain(texts, two, BoardLayout { width: 10 }, fonts)
+  expect first.banner.choice == 0
+  expect rows(first) == ["AA....BB", "AA....BB", "AABB..AABB", "AABB..AABB"]
+
+  second =
+    plain(texts, two, each(BoardLayout { width: 9 }, BoardLayout { width: 10, height: 3 }), fonts)
+  expect second.banner.choice == 1 and rows(second) == ["a...b", "ab..ab"]
+}
+
+test "an entry's lines share baselines, whatever their fonts" {
+  var tail = Font.new("tail", 1, descent: 1)
+  tail.add("g", ["g", "j"])
+  (larges, tails) = ([large()], [tail])
+  entry: Entry<()> = [
+    [Span { text: "a\nb", style: (), fonts: larges }],
+    [Span { text: "x\ny\nz", style: () }],
+    [Span { text: "g", style: (), fonts: tails }],
+  ]
+
+  expect rows(render_board([entry], three, [small()], BoardLayout { width: 80 }))
+    == ["AA", "AA..x..g", ".......j", "BB", "BB..y", "....z"]
+}
+
+type Color = red | green
+
+test "letters of different fields don't merge, even with no gap" {
+  var font = Font.new("walls", 1, rules: [:equal])
+  font.add("o", ["|o|"])
+  entry: Entry<Color> = [[Span { text: "oo", style: :red }], [Span { text: "o", style: :green }]]
+  board = render_board([entry], two, [font], BoardLayout { width: 80, column_gap: 0 })
+  expect rows(board) == ["|o|o||o|"]
+  expect board.banner.rows[0].map(cell => cell.style)
+    == List.filled(5, some(Color.red)) + List.filled(3, some(Color.green))
+}
+
+test "an empty column keeps its gaps, an empty entry has none, and missing letters are in order" {
+  texts: List<List<Text>> = [["a", "", "b!"], [], ["#"]]
+  layout = BoardLayout { width: 80, entry_gap: 1 }
+  board = plain(texts, three, layout)
+  expect rows(board) == ["a....b?", "", "?"]
+  expect starts(board) == [0, 3, 5] and widths(board) == [1, 0, 2]
+  expect board.banner.missing
+    == [Missing { letter: "!", font: "small" }, Missing { letter: "#", font: "small" }]
+  expect plain(texts, two, layout) fails TooManyFields { entry: 0 }
+}
+
+test "too many fields are refused before anything else, even if they're empty" {
+  texts: List<List<Text>> = [["a"], ["a", "b", ""], ["a", "b", "c", "d"]]
+  expect plain(texts, two, BoardLayout { width: 0 }, []) fails TooManyFields { entry: 1 }
+  expect plain(texts[..1], two, BoardLayout { width: 0 }, []) fails :no_font
+}
+
+expect "{TooManyFields { entry: 3 }}" == "entry 3 has more fields than the board has columns"
+
+test "a board with no text has no rows, but needs room for its gaps" {
+  expect plain([], [], BoardLayout { width: 0, height: 0 }).banner.rows.is_empty()
+  expect starts(plain([], three, BoardLayout { width: 4, height: 0 })) == [0, 2, 4]
+  expect plain([], three, BoardLayout { width: 3 }) fails :too_wide
+}
+
+test "a field of only spaces widens its column, but never makes the board too wide" {
+  texts: List<List<Text>> = [["    ", "b"], ["a", "b"], ["    "]]
+  expect rows(plain(texts, two, BoardLayout { width: 7 })) == ["......b", "a.....b", "...."]
+  expect rows(plain(texts, two, BoardLayout { width: 4 })) == ["...b", "a..b", ""]
+}
+
+test "huge gaps between entries are too tall, however many there are" {
+  layout = BoardLayout { width: 80, height: 24, entry_gap: Size.largest() }
+  (count, height) = each((2, Size.largest() + 2), (1000, Int.max_value()))
+  expect plain(List.filled(count, services[0]), three, layout) fails :too_tall(height)
+}
