@@ -4,30 +4,30 @@ import lettering { Align, Banner, Font, Layout, Missing, NoFit, Rule, Span, Wrap
 import random
 
 // There's something for every rule to merge.
-table Dot   | char: Char {
-  blank     | ' '
-  protected | '$'
-  no_dots   | '\u{2800}'
-  bar       | '|'
-  floor     | '_'
-  slash     | '/'
-  backslash | '\\'
-  opening   | '['
-  closing   | ']'
-  greater   | '>'
-  less      | '<'
-  left_tee  | '┤'
-  right_tee | '├'
+pub table Dot | char: Char {
+  blank       | ' '
+  protected   | '$'
+  no_dots     | '\u{2800}'
+  bar         | '|'
+  floor       | '_'
+  slash       | '/'
+  backslash   | '\\'
+  opening     | '['
+  closing     | ']'
+  greater     | '>'
+  less        | '<'
+  left_tee    | '┤'
+  right_tee   | '├'
 }
 
-table ProtectedBlank | char: Char {
-  dollar             | '$'
-  space              | ' '
-  no_dots            | '\u{2800}'
+pub table ProtectedBlank | char: Char {
+  dollar                 | '$'
+  space                  | ' '
+  no_dots                | '\u{2800}'
 }
 
 // `letter` is the name that a font knows it by, and that it's reported by.
-table Key            | text: Str  | letter: Str {
+pub table Key        | text: Str  | letter: Str {
   a                  | "a"        | "a"
   accented           | "\u{e9}"   | "\u{e9}"
   family             | "👩‍👩‍👧"       | "👩‍👩‍👧"
@@ -43,7 +43,7 @@ table Key            | text: Str  | letter: Str {
   windows_line_break | "\r\n"     | "\n"
 }
 
-type Merging =
+pub type Merging =
   | equal
   | underscore
   | hierarchy
@@ -54,16 +54,16 @@ type Merging =
   | tees
   | classic
 
-type Rules = List<Merging> where it.size <= 3
-type Drawing = [[Dot; 4]; 4]
+pub type Rules = List<Merging> where it.size <= 3
+pub type Drawing = [[Dot; 4]; 4]
 type Width = Size where it <= 24
-type Word = List<Key> where it.size <= 8
+pub type Word = List<Key> where it.size <= 8
 
 // Every font has the first three of these, and may have the others.
 const drawn_letters: List<Text> = ["a", "\u{e9}", "👩‍👩‍👧", " ", "?", "\u{fffd}"]
 
 // The font has the first `ascent + descent` rows of each drawing.
-data Design {
+pub data Design {
   drawings: [Drawing; 3],
   extras: [Drawing?; 3],
   ascent: Size,
@@ -73,25 +73,28 @@ data Design {
 } where 1 <= ascent <= 3 and descent <= 1
 
 // A list of preferred fonts, by their designs' positions.
-type Preference = List<Position> where it.size <= 4
-type Position = Size where it <= 3
+pub type Preference = List<Position> where it.size <= 4
+pub type Position = Size where it <= 3
 
 // A span's style is its position.
-data Piece { keys: Word, fonts: Preference }
+pub data Piece { keys: Word, fonts: Preference }
 type Pieces = List<Piece> where it.size <= 4
 
 data Spot { level: Int, column: Int, char: Char }
 data Shape { key: Key, spots: List<Spot>, is_apart: Bool, design: Design, span: Int }
 data Placed { shape: Shape, column: Int }
 data Deposit { char: Char, rules: Rules, span: Int }
-type Row = List<(Char, Int?)>
+pub type Row = List<(Char, Int?)>
+
+// `width` is that of the letters, without the margin.
+pub data ModelLine { rows: List<Row>, ascent: Int, width: Int }
 
 fn Design.drawing(self, letter: Str) -> Drawing? {
   at = try drawn_letters.find_where(drawn => drawn == letter)
   if at < 3 { @drawings[at] } else { @extras[at - 3] }
 }
 
-fn Design.lacks(self, key: Key) -> Bool {
+pub fn Design.lacks(self, key: Key) -> Bool {
   not key.letter.is_blank() and @drawing(key.letter) is none
 }
 
@@ -265,7 +268,7 @@ fn slide(shapes: [Shape]) -> List<Placed> {
 
 fn width_of(line: [Placed]) -> Int { line.map(placed => placed.end()).max() else 0 }
 
-fn rows_of(line: [Placed], layout: Layout) -> List<Row> {
+fn line_of(line: [Placed], layout: Layout) -> ModelLine {
   ascent = line.map(placed => placed.shape.design.ascent).max() else 0
   descent = line.map(placed => placed.shape.design.descent).max() else 0
 
@@ -279,7 +282,7 @@ fn rows_of(line: [Placed], layout: Layout) -> List<Row> {
     margin += 1
   }
 
-  List.filled_by(ascent + descent, y => {
+  rows = List.filled_by(ascent + descent, y => {
     var row = List.filled_by(layout.width, x => {
       shown(pile_at(line, y - ascent, x - margin))
         else panic("the model made a pile that isn't allowed")
@@ -288,18 +291,24 @@ fn rows_of(line: [Placed], layout: Layout) -> List<Row> {
     while row.last() is some((_, none)) { _ = row.pop() }
     row
   })
+
+  ModelLine { rows, ascent, width: width_of(line) }
 }
 
-fn paragraph_rows(shapes: [Shape], layout: Layout) -> List<Row> fails NoFit {
+fn Design.empty_line(self) -> ModelLine {
+  ModelLine { rows: List.filled(@ascent + @descent, Row()), ascent: @ascent, width: 0 }
+}
+
+fn paragraph_lines(shapes: [Shape], layout: Layout) -> List<ModelLine> fails NoFit {
   has_only_spaces = shapes.all(shape => shape.is_space())
   if has_only_spaces and layout.wrap is not :nowhere and width_of(slide(shapes)) > layout.width {
-    return List.filled(shapes[0].design.ascent + shapes[0].design.descent, Row())
+    return [shapes[0].design.empty_line()]
   }
 
-  wrapped_rows(shapes, layout)
+  wrapped_lines(shapes, layout)
 }
 
-fn wrapped_rows(shapes: [Shape], layout: Layout) -> List<Row> fails NoFit {
+fn wrapped_lines(shapes: [Shape], layout: Layout) -> List<ModelLine> fails NoFit {
   if shapes.is_empty() { return [] }
   var fitting = List<Int>()
   for end in 1..=shapes.size {
@@ -320,27 +329,32 @@ fn wrapped_rows(shapes: [Shape], layout: Layout) -> List<Row> fails NoFit {
   var rest = shapes[end..]
   follows_word = shapes[..end].any(shape => not shape.is_space())
   while follows_word and rest.first() is some(next) and next.is_space() { rest = rest[1..] }
-  rows_of(slide(shapes[..end]), layout) + wrapped_rows(rest, layout)
+  [line_of(slide(shapes[..end]), layout)] + wrapped_lines(rest, layout)
 }
 
 // `designs` has the one that each piece is drawn in.
-fn model_rows(pieces: [Piece], designs: [Design], layout: Layout) -> List<Row> fails NoFit {
-  var rows = List<Row>(), paragraph = List<Shape>()
+pub fn model_lines(pieces: [Piece], designs: [Design], layout: Layout) -> List<ModelLine>
+    fails NoFit {
+  var lines = List<ModelLine>(), paragraph = List<Shape>()
   for span, piece in pieces {
     design = designs[span]
     for key in piece.keys {
       if key.letter != "\n" {
         paragraph.push(shape_of(key, design, span))
       } else if paragraph.is_empty() {
-        rows.grow_by(design.ascent + design.descent, [])
+        lines.push(design.empty_line())
       } else {
-        rows += paragraph_rows(paragraph, layout)
+        lines += paragraph_lines(paragraph, layout)
         paragraph.clear()
       }
     }
   }
 
-  rows += paragraph_rows(paragraph, layout)
+  lines + paragraph_lines(paragraph, layout)
+}
+
+fn model_rows(pieces: [Piece], designs: [Design], layout: Layout) -> List<Row> fails NoFit {
+  rows = model_lines(pieces, designs, layout).flat_map(line => line.rows)
   if rows.size > (layout.height else rows.size) { fail :too_tall(rows.size) }
   rows
 }
@@ -359,7 +373,7 @@ fn real_rules(rule: Merging) -> List<Rule> {
   }
 }
 
-fn font_of(name: Str, design: Design) -> Font {
+pub fn font_of(name: Str, design: Design) -> Font {
   protected_blank = design.protected_blank.char
   rules = design.rules.flat_map(rule => real_rules(rule))
   var font = Font.new(name, design.ascent, design.descent, rules, protected_blank)
@@ -379,7 +393,7 @@ fn failure_of(spans: [Span<Int>], fonts: [Font], layout: Layout) -> NoFit? {
   none
 }
 
-fn expect_rows(banner: Banner<Int>, rows: [Row]) {
+pub fn expect_rows(banner: Banner<Int>, rows: [Row]) {
   expect banner.rows.map(row => row.map(cell => (cell.char, cell.style))) == rows
   expect banner.width() == (rows.map(row => row.size).max() else 0)
   expect banner.text() == rows.map(row => text_of(row)).join("\n")
@@ -470,7 +484,7 @@ fn random_drawing(edit rng: random.Rng, dots: [Dot]) -> Drawing {
   drawing
 }
 
-fn random_design(edit rng: random.Rng, dots: [Dot]) -> Design {
+pub fn random_design(edit rng: random.Rng, dots: [Dot]) -> Design {
   var drawings = [[[Dot.blank; 4]; 4]; 3], extras: [Drawing?; 3] = [none; 3]
   for edit drawing in drawings { drawing = random_drawing(edit rng, dots) }
   for edit extra in extras {
@@ -494,17 +508,17 @@ fn random_design(edit rng: random.Rng, dots: [Dot]) -> Design {
 }
 
 // Each run has only a few of the strokes, so that letters often meet in ways that a rule covers.
-fn random_dots(edit rng: random.Rng) -> List<Dot> {
+pub fn random_dots(edit rng: random.Rng) -> List<Dot> {
   blank: Dot = if rng.below(3) == 0 { :no_dots } else { :blank }
   first = 3 + rng.below(Dot.all.size - 4)
   [blank, :protected, Dot.all[first], Dot.all[first + 1], Dot.all[3 + rng.below(Dot.all.size - 3)]]
 }
 
-fn random_preference(edit rng: random.Rng) -> Preference {
+pub fn random_preference(edit rng: random.Rng) -> Preference {
   List.filled_by(1 + rng.below(4), _ => Position(rng.below(4)))
 }
 
-fn random_piece(edit rng: random.Rng, keys: Word) -> Piece {
+pub fn random_piece(edit rng: random.Rng, keys: Word) -> Piece {
   Piece { keys, fonts: if rng.below(5) == 0 { random_preference(edit rng) } else { [] } }
 }
 
