@@ -2,6 +2,7 @@
 A Stet package that builds large terminal banners. You supply fonts and styled text. It slides each
 letter as close to the others as the font's merging rules allow, sets different fonts on one
 baseline, wraps between words, and returns rows of styled characters in the first font that fits.
+It can also set out a whole status board in columns.
 
 ```
    ___   _____       _   _ _____
@@ -37,7 +38,7 @@ fn main() {
 ```
 
 A style is a value of any type you like, or `()` for none, and the package prints nothing itself.
-demo/main.stet prints a status board in color, with three fonts that you can start from in
+demo/main.stet prints a banner and a board in color, with three fonts that you can start from in
 demo/fonts.stet. Build it with `stet build demo/main.stet -o tmp/demo`, and run `tmp/demo`.
 
 ### Fonts
@@ -87,6 +88,63 @@ that runs out stays with its last.
 | `width()` | The width of the widest row. |
 | `choice` | Which of the preferred fonts was used, from 0. |
 | `missing` | Each letter that a font lacked. It's drawn as the font's U+FFFD, or else its `?`, or else a column of `?`. |
+
+### Boards
+`render_board(entries, columns, fonts, layout)` sets out entries from top to bottom. An `Entry` is a
+list of fields, one for each column, and a `Field` is a list of spans.
+
+```stet
+import local/lettering { BoardLayout, Column, Entry, Font, Span }
+
+fn entry(texts: [Str]) -> Entry<()> { texts.map(text => [Span { text, style: () }]) }
+
+fn print_board(fonts: [Font]) {
+  entries = [entry(["API", "UP", "7"]), entry(["MAIL QUEUE", "DOWN", "120"])]
+  columns = [Column {}, Column { align: :center }, Column { align: :right }]
+  board = lettering.render_board(entries, columns, fonts, BoardLayout { width: 44 })
+  Console.print(board.banner.text())
+}
+```
+With the demo's capitals, that prints:
+```
+┌─┐┌─┐╷                 ╷ ╷┌─┐           ╶─┐
+├─┤├─┘│                 │ │├─┘             │
+╵ ╵╵  ╵                 └─┘╵               ╵
+┌┬┐┌─┐╷╷             ┌─╮┌─┐╷ ╷┌┐╷  ╶┐ ╶─╮╭─╮
+│││├─┤││             │ ││ │││││││   │ ╭─╯│ │
+╵ ╵╵ ╵╵└─╴           └─╯└─┘└┴┘╵└┘  ╶┴╴└─╴╰─╯
+┌─┐╷ ╷┌─╴╷ ╷┌─╴
+│╷││ │├╴ │ │├╴
+└┼┘└─┘└─╴└─┘└─╴
+```
+
+Each column starts as wide as its longest line. While the board is too wide, the widest column that
+can still narrow loses a cell, or the rightmost in a tie. A field is drawn in its column as a banner
+would be. The first lines of an entry's fields share a baseline, as do their second lines, and so on.
+
+The whole board uses the first choice of font that fits, and fails with a `NoFit` if none does. An
+entry may leave out its last fields, and one with no text takes no rows and no gap. One with more
+fields than there are columns fails with `TooManyFields`, which has its position.
+
+| In a `Column` | Meaning |
+|-|-|
+| `align`, `wrap` | As in a `Layout`, but within the column. |
+| `least_width` | The column is never narrower, so a changing count needn't move its neighbors. It's 0 by default. |
+
+| In the `BoardLayout` | Meaning |
+|-|-|
+| `width`, `height` | As in a `Layout`. The gaps count toward both. |
+| `align` | Where the columns go within `width`, as one block. It's `:left` by default. |
+| `column_gap` | The cells between columns, 2 by default. |
+| `entry_gap` | The rows between entries, 0 by default. |
+
+Gaps and the room in a column take memory, as a margin does. So a huge gap or least width can run
+out of it, unless the `width` or the `height` refuses the board.
+
+| In the `Board` | Meaning |
+|-|-|
+| `banner` | The whole board, as an ordinary `Banner`. Its `missing` is in order of entry and then field. |
+| `columns` | Each column's `start`, which is its first cell, and its `width`, so that you can add headings. |
 
 ## What's proved
 These hold for every call that returns. That calls don't panic or run out of memory is only tested.

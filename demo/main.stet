@@ -1,5 +1,6 @@
-// Prints one status board at three widths, to show it wrap and step down to smaller fonts.
-import lettering { Banner, Layout, Span }
+// Prints a banner and a status board at three widths, to show them wrap and step down to smaller
+// fonts.
+import lettering { Banner, BoardLayout, Column, Entry, Layout, Span }
 import terminal
 import extra/tui { Style }
 import ./fonts
@@ -16,7 +17,7 @@ fn print(banner: Banner<Style>) {
   }
 }
 
-fn main() {
+fn print_banners() {
   digit_fonts = [fonts.outline(), fonts.lines(), fonts.plain()]
   word_fonts = [fonts.lines(), fonts.plain()]
   spans = [
@@ -32,4 +33,31 @@ fn main() {
     Console.print("=".repeat(width))
     print(lettering.render(spans, word_fonts, Layout { width, height: 12, align: :center }))
   }
+}
+
+fn service(name: Str, state: Str, count: Str) -> Entry<Style> {
+  [
+    [Span { text: name, style: Style {} }],
+    [Span { text: state, style: Style { color: if state == "UP" { :green } else { :red } } }],
+    [Span { text: count, style: Style { color: :cyan } }],
+  ]
+}
+
+fn print_boards() {
+  entries = [
+    service("API", "UP", "7"),
+    service("BILLING", "UP", "42"),
+    service("MAIL QUEUE", "DOWN", "120"),
+  ]
+  columns = [Column {}, Column { align: :center }, Column { align: :right }]
+  for width in [80, 44, 20] {
+    Console.print("=".repeat(width))
+    layout = BoardLayout { width, align: :center }
+    print(lettering.render_board(entries, columns, [fonts.lines(), fonts.plain()], layout).banner)
+  }
+}
+
+fn main() {
+  print_banners()
+  print_boards()
 }
