@@ -1,4 +1,6 @@
 // Shares out a board's width among its columns.
+part column_spec
+
 import ./banner { Align }
 import ./letter { Letter }
 import ./wrap { Wrap, width_needed }
@@ -30,10 +32,26 @@ pub fn ranges_of(entries: [List<List<Letter>>], columns: [Column]) -> List<Range
 
 // Returns each column's place, or none if they can't narrow enough to fit in the width.
 pub fn places_of(ranges: [Range], gap: Size, width: Size, align: Align) -> List<Place>? {
+  claim (result is none) == are_too_wide(ranges, gap, width)
+  claim if result is some(found) { are_placed(found, ranges, gap, width, align) }
+  claim if result is some(found) { are_apart(found, width) }
+
   room = try Size.of(width - i128(gap) * max(ranges.size - 1, 0))
   widths = try widths_within(ranges, room)
   var places = List<Place>(), start: Int = align.indent(room - widths.sum())
-  for column_width in widths {
+  spec margin = start
+  for at, column_width in widths {
+    invariant places.map(place => place.width) == widths[..at]
+    invariant start == margin + widths[..at].sum() + at * gap
+    invariant start == if at == 0 { margin } else { places[at - 1].end() + gap }
+    invariant every done, place in places {
+      place.start == if done == 0 { margin } else { places[done - 1].end() + gap }
+    }
+
+    invariant are_apart(places, min(start, width))
+
+    prove widths[..at].sum() + column_width <= widths.sum()
+    prove at * gap <= all_gaps(ranges.size, gap)
     places.push(Place { start, width: column_width })
     start += column_width + gap
   }
@@ -45,22 +63,43 @@ pub fn places_of(ranges: [Range], gap: Size, width: Size, align: Align) -> List<
 // until they all fit. Doing that cell by cell would be slow with many columns. It ends with them
 // cut down to one cap, except that the leftmost of those that were cut have a cell more.
 fn widths_within(ranges: [Range], room: Size) -> List<Size>? {
+  claim (result is none) == (ranges.sum(range => range.least) > room)
+  claim if result is some(found) { are_shares(found, ranges, room) }
+
   if total_under(ranges, 0) > room { return none }
   cap = highest_cap(ranges, room)
   var widths = List<Size>(), spare = room - total_under(ranges, cap)
-  for range in ranges {
+  for at, range in ranges {
+    invariant widths.size == at and spare >= 0
+    invariant widths.sum() + sum_under(ranges[at..], cap) + spare == room
+    invariant spare == 0 or widths.sum() == sum_under(ranges[..at], cap + 1)
+    invariant every done in 0..at {
+      widths[done] == ranges[done].width_under(cap + 1)
+        or (spare == 0
+          and every later in done..at { widths[later] == ranges[later].width_under(cap) })
+    }
+
     width = range.width_under(if spare > 0 { cap + 1 } else { cap })
     spare -= width - range.width_under(cap)
     widths.push(width)
   }
 
+  proof whole_room_cuts_none(ranges, room)
   widths
 }
 
 // Returns the highest cap, up to `room`, under which the columns fit in it.
 fn highest_cap(ranges: [Range], room: Size) -> Size {
+  proved require sum_under(ranges, 0) <= room
+
+  claim sum_under(ranges, result) <= room
+  claim result == room or sum_under(ranges, result + 1) > room
+
   var low: Size = 0, high = room
   while low < high {
+    invariant low <= high and sum_under(ranges, low) <= room
+    invariant high == room or sum_under(ranges, high + 1) > room
+
     middle = (low + high + 1) / 2
     if total_under(ranges, middle) <= room { low = middle } else { high = middle - 1 }
   }
@@ -70,6 +109,8 @@ fn highest_cap(ranges: [Range], room: Size) -> Size {
 
 // Huge least widths can add up to more than an Int holds.
 fn total_under(ranges: [Range], cap: Int) -> i128 {
+  claim result == sum_under(ranges, cap)
+
   ranges.sum(range => i128(range.width_under(cap)))
 }
 

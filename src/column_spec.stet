@@ -1,0 +1,69 @@
+// Says where a board's columns belong. None of this is compiled.
+part of column
+
+pub spec fn Place.end(self) -> Int { @start + @width }
+
+// Says whether the columns are in order, share no cell, and are all within the width.
+pub spec fn are_apart(places: [Place], width: Int) -> Bool {
+  (every place in places { place.end() <= width }) and every right in 0..places.size {
+    every left in 0..right { places[left].end() <= places[right].start }
+  }
+}
+
+// Says whether the columns and their gaps would be too wide even if each were at its narrowest.
+pub spec fn are_too_wide(ranges: [Range], gap: Int, width: Int) -> Bool {
+  ranges.sum(range => range.least) + all_gaps(ranges.size, gap) > width
+}
+
+// Says whether the columns have their shares of the width, one gap apart, and are aligned as a
+// block.
+pub spec fn are_placed(
+  places: [Place],
+  ranges: [Range],
+  gap: Int,
+  width: Int,
+  align: Align,
+) -> Bool {
+  widths = places.map(place => place.width)
+  room = width - all_gaps(ranges.size, gap)
+  margin = match align {
+    :left => 0
+    :center => (room - widths.sum()) / 2
+    :right => room - widths.sum()
+  }
+
+  are_shares(widths, ranges, room) and every at, place in places {
+    place.start == if at == 0 { margin } else { places[at - 1].end() + gap }
+  }
+}
+
+spec fn all_gaps(column_count: Int, gap: Int) -> Int { gap * max(column_count - 1, 0) }
+
+// The columns lose just enough cells to fit. None lost a cell while a wider one could have, or one
+// that's as wide and further right.
+spec fn are_shares(widths: [Size], ranges: [Range], room: Int) -> Bool {
+  widths.size == ranges.size
+    and (every at, range in ranges { range.least <= widths[at] <= range.most })
+    and widths.sum() == min(room, ranges.sum(range => range.most))
+    and every cut in 0..widths.size {
+      every other in 0..widths.size {
+        if widths[cut] < ranges[cut].most and widths[other] > ranges[other].least {
+          widths[other] <= widths[cut] + if other < cut { 1 } else { 0 }
+        }
+      }
+    }
+}
+
+spec fn sum_under(ranges: [Range], cap: Int) -> Int {
+  ranges.sum(range => max(range.least, min(cap, range.most)))
+}
+
+// If the cap is as wide as the room, the columns either fill the room or aren't cut at all.
+proof fn whole_room_cuts_none(ranges: [Range], room: Int) {
+  require room >= 0
+  decreases ranges.size
+
+  claim sum_under(ranges, room) >= min(room, ranges.sum(range => range.most))
+
+  if ranges.size > 0 { whole_room_cuts_none(ranges[..ranges.size - 1], room) }
+}
