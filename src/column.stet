@@ -17,9 +17,25 @@ pub data Range { least: Size, most: Size } where least <= most
 
 // Returns each column's range. An entry has the letters of each of its fields.
 pub fn ranges_of(entries: [List<List<Letter>>], columns: [Column]) -> List<Range> {
+  claim are_ranges_of(result, entries, columns)
+
   var ranges = columns.map(column => Range { least: column.least_width, most: column.least_width })
-  for entry in entries {
+  for done, entry in entries {
+    invariant ranges.size == columns.size
+    invariant every at, range in ranges { is_called_for(range, entries, at, columns[at]) }
+    invariant every at, range in ranges { holds_fields(range.most, entries[..done], at) }
+
     for at, letters in entry {
+      invariant ranges.size == columns.size
+      invariant every other, range in ranges {
+        is_called_for(range, entries, other, columns[other])
+      }
+
+      invariant every other, range in ranges { holds_fields(range.most, entries[..done], other) }
+      invariant every other in 0..at {
+        other < ranges.size and wrap.holds_every_paragraph(entry[other], ranges[other].most)
+      }
+
       ranges[at] = Range {
         least: max(ranges[at].least, width_needed(letters, columns[at].wrap)),
         most: max(ranges[at].most, width_needed(letters, :nowhere)),

@@ -3,6 +3,42 @@ part of column
 
 pub spec fn Place.end(self) -> Int { @start + @width }
 
+// Says whether each column starts as wide as its widest line or its least width, and no wider.
+pub spec fn are_ranges_of(
+  ranges: [Range],
+  entries: [List<List<Letter>>],
+  columns: [Column],
+) -> Bool {
+  ranges.size == columns.size and every at, range in ranges {
+    is_called_for(range, entries, at, columns[at]) and holds_fields(range.most, entries, at)
+  }
+}
+
+// Each end of a range is the column's least width, or else a field would be too wide in a cell
+// less.
+spec fn is_called_for(
+  range: Range,
+  entries: [List<List<Letter>>],
+  at: Size,
+  column: Column,
+) -> Bool {
+  range.least >= column.least_width
+    and (range.least == column.least_width
+      or has_too_wide_field(entries, at, range.least - 1, column.wrap))
+    and (range.most == column.least_width
+      or has_too_wide_field(entries, at, range.most - 1, :nowhere))
+}
+
+spec fn has_too_wide_field(entries: [List<List<Letter>>], at: Size, width: Int, how: Wrap) -> Bool {
+  any entry in entries { at < entry.size and wrap.is_too_wide(entry[at], width, how) }
+}
+
+spec fn holds_fields(width: Int, entries: [List<List<Letter>>], at: Size) -> Bool {
+  every entry in entries {
+    at >= entry.size or wrap.holds_every_paragraph(entry[at], width)
+  }
+}
+
 // Says whether the columns are in order, share no cell, and are all within the width.
 pub spec fn are_apart(places: [Place], width: Int) -> Bool {
   (every place in places { place.end() <= width }) and every right in 0..places.size {

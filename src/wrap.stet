@@ -152,8 +152,18 @@ fn last_word_end(letters: [Letter], limit: Size) -> Size? {
 // Returns the least width at which a text isn't too wide. With `nowhere`, that's the width of its
 // widest line.
 pub fn width_needed(letters: [Letter], wrap: Wrap) -> Size {
+  claim result == 0 or is_too_wide(letters, result - 1, wrap)
+  claim if wrap is :nowhere { holds_every_paragraph(letters, result) }
+
+  paragraphs = letters.split_where(letter => letter.kind is :line_break)
+  proof pieces_are_paragraphs(letters)
   var needed: Size = 0
-  for paragraph in letters.split_where(letter => letter.kind is :line_break) {
+  for at, paragraph in paragraphs {
+    invariant needed == 0 or is_too_wide(letters, needed - 1, wrap)
+    invariant if wrap is :nowhere {
+      every done in paragraphs[..at] { holds(done, needed) }
+    }
+
     needed = max(needed, paragraph_width_needed(paragraph, wrap))
   }
 
@@ -161,23 +171,48 @@ pub fn width_needed(letters: [Letter], wrap: Wrap) -> Size {
 }
 
 fn paragraph_width_needed(letters: [Letter], wrap: Wrap) -> Size {
+  proved require every letter in letters { letter.kind is not :line_break }
+
+  claim result == 0 or has_too_wide_part(letters, result - 1, wrap)
+  claim result == 0 or wrap is :nowhere or letters.any(letter => letter.kind is not :space)
+  claim if wrap is :nowhere { holds(letters, result) }
+
   if wrap is :nowhere { return unwrapped_width(letters) }
 
   // Nothing slides past a space, so a word is as wide by itself as it is anywhere on a line.
   var needed: Size = 0, start = 0
   while first_word_end(letters[start..]) is some(size) {
-    word = letters[start..start + size]
-    width = if wrap is :anywhere {
-      word.map(letter => letter.glyph.width).max() else 0
-    } else {
-      unwrapped_width(word)
-    }
+    invariant 0 <= start <= letters.size
+    invariant start == 0 or start == letters.size or letters[start].kind is not :space
+    invariant needed == 0 or has_too_wide_part(letters, needed - 1, wrap)
+    invariant needed == 0 or letters.any(letter => letter.kind is not :space)
 
+    width = word_width_needed(letters[start..start + size], wrap)
+    proof too_wide_within(letters, start, start + size, width - 1, wrap)
     needed = max(needed, width)
     start += start_after(letters[start..], size)
   }
 
   needed
+}
+
+fn word_width_needed(word: [Letter], wrap: Wrap) -> Size {
+  proved require every letter in word { letter.kind is not :line_break }
+  proved require every at in 1..word.size {
+    word[at].kind is not :space or word[at - 1].kind is :space
+  }
+
+  claim result == 0 or has_too_wide_part(word, result - 1, wrap)
+
+  if wrap is not :anywhere {
+    width = unwrapped_width(word)
+    prove width == 0 or is_too_wide_at(word, 0, word.size, width - 1, wrap)
+    return width
+  }
+
+  widest = word.find_max_by(letter => letter.glyph.width) else return 0
+  prove is_too_wide_at(word, widest, widest + 1, word[widest].glyph.width - 1, wrap)
+  word[widest].glyph.width
 }
 
 // Returns the position after the first word, or none if there are only spaces.
@@ -186,4 +221,8 @@ fn first_word_end(letters: [Letter]) -> Size? {
   start + (letters[start..].find_where(letter => letter.kind is :space) else letters.size - start)
 }
 
-fn unwrapped_width(letters: [Letter]) -> Size { Line.fill(letters, Size.largest()).width }
+fn unwrapped_width(letters: [Letter]) -> Size {
+  claim holds(letters, result) and result <= width_of(letters)
+
+  Line.fill(letters, Size.largest()).width
+}

@@ -64,6 +64,31 @@ spec fn is_too_wide_at(
     }
 }
 
+// Says whether each paragraph fits in the width with no wrapping.
+pub spec fn holds_every_paragraph(letters: [Letter], width: Int) -> Bool {
+  every paragraph in pieces_of(letters, :nowhere) { holds(paragraph, width) }
+}
+
+// No width can hold a line that's wider than the largest Size.
+spec fn holds(letters: [Letter], width: Int) -> Bool {
+  width_of(letters) <= width or width_of(letters) > Size.largest()
+}
+
+proof fn pieces_are_paragraphs(letters: [Letter]) {
+  decreases letters.size
+
+  claim identical(
+    pieces_of(letters, :nowhere),
+    letters
+      .split_where(letter => letter.kind is :line_break)
+      .filter(paragraph => paragraph.size > 0),
+  )
+
+  if letters.find_where(letter => letter.kind is :line_break) is some(end) {
+    pieces_are_paragraphs(letters[end + 1..])
+  }
+}
+
 proof fn pieces_stay_whole(letters: [Letter], max_width: Int, wrap: Wrap) {
   require wrap is not :anywhere
   decreases letters.size
