@@ -22,7 +22,7 @@ pub spec fn has_no_braille_blank<Style: Owned>(rows: [List<Cell<Style>>]) -> Boo
   }
 }
 
-spec fn margin_of(plan: Plan, width: Int, align: Align) -> Int {
+pub spec fn margin_of(plan: Plan, width: Int, align: Align) -> Int {
   match align {
     :left => 0
     :center => (width - width_of(plan.letters)) / 2
@@ -53,7 +53,12 @@ spec fn shows_line<Style: Owned>(
     }
 }
 
-spec fn has_look<Style: Owned>(row: [Cell<Style>], x: Int, look: Look, styles: [Style]) -> Bool {
+pub spec fn has_look<Style: Owned>(
+  row: [Cell<Style>],
+  x: Int,
+  look: Look,
+  styles: [Style],
+) -> Bool {
   cell = row.get(x) else return look is :blank
   match look {
     :blank => cell.char == ' ' and cell.style is none
@@ -93,7 +98,7 @@ proof fn painted_rows_show_line<Style: Owned>(
   }
 }
 
-spec fn is_painted<Style: Owned>(
+pub spec fn is_painted<Style: Owned>(
   row: [Cell<Style>],
   marks: [Mark],
   line: Line,

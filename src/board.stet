@@ -1,12 +1,21 @@
 // Sets the fields of a board's entries side by side, and the entries one below another.
-import ./banner { Align, Cell }
+part board_spec
+
+import ./banner { Align, Cell, has_look, margin_of }
 import ./column { Column, Place }
 import ./letter { Letter }
-import ./line { Line }
+import ./line { Line, marks_have_planned_looks }
+import ./plan { look_at }
 import ./wrap
 
 // A field's lines, and where they go. `styles` has the style of each of its spans.
-pub type Block<Style: Owned> { lines: List<Line>, styles: List<Style>, place: Place, align: Align }
+pub type Block<Style: Owned> {
+  pub readonly lines: List<Line>,
+  pub readonly styles: List<Style>,
+  pub readonly place: Place,
+  pub readonly align: Align,
+}
+  claim every line in @lines { line.width <= @place.width }
 
 // The lines of an entry that share a baseline. `blocks` has the positions of those that have such
 // a line, so that a long field doesn't make every row visit its short neighbors.
@@ -25,11 +34,16 @@ pub fn Block.new(
 
 // Returns the number of rows that `paint` would make, or the largest Int if it's more than that.
 pub fn height_of<Style: Owned>(entries: [List<Block<Style>>], gap: Size) -> Int {
+  claim result == min(rows_needed(entries, gap), Int.max_value())
+
   var height = 0
-  for blocks in entries {
-    entry_height = bands_of(blocks).sum(band => band.ascent + band.descent)
-    if height > 0 and entry_height > 0 { height = height.saturating_add(gap) }
-    height = height.saturating_add(entry_height)
+  for done, blocks in entries {
+    invariant height == min(rows_needed(entries[..done], gap), Int.max_value())
+
+    added = bands_of(blocks).sum(band => band.ascent + band.descent)
+    prove added == entry_height(blocks)
+    if height > 0 and added > 0 { height = height.saturating_add(gap) }
+    height = height.saturating_add(added)
   }
 
   height
@@ -40,11 +54,28 @@ pub fn paint<Style: Owned + Copy>(
   entries: [List<Block<Style>>],
   gap: Size,
 ) -> List<List<Cell<Style>>> {
+  proved require every blocks in entries { are_in_order(blocks) }
+
+  claim shows(result, entries, gap) and result.size == rows_needed(entries, gap)
+  claim every row in result {
+    row.size == 0 or any blocks in entries { is_tidy(row, blocks) }
+  }
+
   var rows = List<List<Cell<Style>>>()
-  for blocks in entries {
+  for done, blocks in entries {
+    invariant shows(rows, entries[..done], gap) and rows.size == rows_needed(entries[..done], gap)
+    invariant every row in rows {
+      row.size == 0 or any other in entries { is_tidy(row, other) }
+    }
+
+    spec above = rows
     entry_rows = paint_entry(blocks)
     if rows.size > 0 and entry_rows.size > 0 { rows.grow_by(gap, []) }
+    spec added = entry_rows
     rows.append(entry_rows)
+    prove identical(rows[..above.size], above)
+    prove identical(rows[rows.size - added.size..], added)
+    prove identical(entries[..done + 1][..done], entries[..done])
   }
 
   rows
@@ -52,10 +83,29 @@ pub fn paint<Style: Owned + Copy>(
 
 // Returns the band of the first lines, then that of the second lines, and so on.
 fn bands_of<Style: Owned>(blocks: [Block<Style>]) -> List<Band> {
+  claim result.size == line_count(blocks)
+  claim every number, band in result { band.is_of(blocks, number) }
+
   var bands = List<Band>()
   for at, block in blocks {
+    invariant bands.size == line_count(blocks[..at])
+    invariant every number, band in bands { band.is_of(blocks[..at], number) }
+
+    spec count = bands.size
     bands.grow_to(block.lines.size, Band { blocks: [], ascent: 0, descent: 0 })
-    for number, line in block.lines { bands[number].add(at, line) }
+    prove identical(blocks[..at + 1][..at], blocks[..at])
+    prove every number in count..bands.size { bands[number].is_of(blocks[..at], number) } by {
+      no_line_has_no_height(blocks[..at], number)
+    }
+
+    for number, line in block.lines {
+      invariant bands.size == line_count(blocks[..at + 1])
+      invariant every done in 0..number { bands[done].is_of(blocks[..at + 1], done) }
+      invariant every later in number..bands.size { bands[later].is_of(blocks[..at], later) }
+
+      bands[number].add(at, line)
+      prove bands[number].is_of(blocks[..at + 1], number)
+    }
   }
 
   bands
@@ -68,28 +118,90 @@ fn Band.add(edit self, block: Size, line: Line) {
 }
 
 fn paint_entry<Style: Owned + Copy>(blocks: [Block<Style>]) -> List<List<Cell<Style>>> {
+  proved require are_in_order(blocks)
+
+  claim shows_entry(result, blocks, line_count(blocks)) and result.size == entry_height(blocks)
+  claim every row in result { is_tidy(row, blocks) }
+
   var rows = List<List<Cell<Style>>>()
   for number, band in bands_of(blocks) {
-    for level in -band.ascent..band.descent { rows.push(paint_row(blocks, band, number, level)) }
+    invariant shows_entry(rows, blocks, number)
+    invariant rows.size == range_list(0, number).sum(done => band_height(blocks, done))
+    invariant every row in rows { is_tidy(row, blocks) }
+
+    spec above = rows
+    band_rows = paint_band(blocks, band, number)
+    spec added = band_rows
+    rows.append(band_rows)
+    prove identical(rows[..above.size], above) and identical(rows[above.size..], added)
   }
 
   rows
 }
 
-// Returns a row of the band that has each block's line `number`. Levels count down from 0, which is
-// just under the baseline.
+// Returns the rows of the band that has each block's line `number`.
+fn paint_band<Style: Owned + Copy>(
+  blocks: [Block<Style>],
+  band: Band,
+  number: Size,
+) -> List<List<Cell<Style>>> {
+  proved require are_in_order(blocks) and band.is_of(blocks, number)
+
+  claim shows_band(result, blocks, number) and result.size == band_height(blocks, number)
+  claim every row in result { is_tidy(row, blocks) }
+
+  var rows = List<List<Cell<Style>>>()
+  for level in -band.ascent..band.descent {
+    invariant rows.size == band.ascent + level
+    invariant every y, row in rows {
+      shows_row(row, blocks, number, y - band.ascent) and is_tidy(row, blocks)
+    }
+
+    rows.push(paint_row(blocks, band, number, level))
+  }
+
+  prove every level: Int {
+    shows_row(rows.get(band.ascent + level) else [], blocks, number, level)
+  } by {
+    if not (-band.ascent <= level < band.descent) { no_ink_outside_band(blocks, number, level) }
+  }
+
+  rows
+}
+
+// Levels count down from 0, which is just under the baseline.
 fn paint_row<Style: Owned + Copy>(
   blocks: [Block<Style>],
   band: Band,
   number: Size,
   level: Int,
 ) -> List<Cell<Style>> {
+  proved require are_in_order(blocks) and band.lists(blocks, number)
+
+  claim shows_row(result, blocks, number, level) and is_tidy(result, blocks)
+
   var row = List<Cell<Style>>()
-  for at in band.blocks {
+  for done, at in band.blocks {
+    invariant row.size == 0 or row[row.size - 1].style is not none
+    invariant row.size == 0 or (done > 0 and row.size <= blocks[band.blocks[done - 1]].place.end())
+    invariant every cell in row { cell.char != '\u{2800}' }
+    invariant every earlier in 0..done {
+      blocks[band.blocks[earlier]].is_painted_in(row, number, level)
+    }
+
+    invariant every x, cell in row {
+      (cell.char == ' ' and cell.style is none)
+        or any other in blocks { other.has_line(number) and other.place.has(x) }
+    }
+
     block = blocks[at]
     line = block.lines[number]
     start = block.place.start + block.align.indent(block.place.width - line.width)
     row.append(banner.paint_row(line.canvas.row(level), start - row.size, line, block.styles))
+  }
+
+  prove every block in blocks { block.is_shown_in(row, number, level) } by {
+    if block.has_line(number) { painted_line_is_shown(row, block, number, level) }
   }
 
   row

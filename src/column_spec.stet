@@ -2,6 +2,7 @@
 part of column
 
 pub spec fn Place.end(self) -> Int { @start + @width }
+pub spec fn Place.has(self, x: Int) -> Bool { @start <= x < @end() }
 
 // Says whether each column starts as wide as its widest line or its least width, and no wider.
 pub spec fn are_ranges_of(
