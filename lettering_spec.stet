@@ -1,4 +1,5 @@
-// The terms in which `render`'s claims are written. None of this is compiled.
+// The terms in which the claims of `render` and `render_board` are written. None of this is
+// compiled.
 part of lettering
 
 // Says whether a banner's rows show these letters, and its list has just the missing ones.
@@ -40,6 +41,75 @@ spec fn is_choice<Style: Owned>(choice: Int, spans: [Span<Style>], fonts: [Font]
     or spans.any(
       span => 0 <= choice < if span.fonts.is_empty() { fonts.size } else { span.fonts.size }
     )
+}
+
+// Says whether a board's rows show these letters in its columns, and its list has just the missing
+// ones.
+spec fn is_board_of<Style: Owned + Copy>(
+  found: Board<Style>,
+  arranged: Arrangement<Style>?,
+  letters: [List<List<Letter>>],
+  entries: [Entry<Style>],
+  columns: [Column],
+  layout: BoardLayout,
+) -> Bool {
+  arranged is some(arrangement)
+    and arrangement.is_of(letters, entries, columns, layout)
+    and found.columns == arrangement.places
+    and board.shows(found.banner.rows, arrangement.blocks, layout.entry_gap)
+    and lists_missing(
+      found.banner.missing,
+      letters.flat_map(entry => entry.flat_map(field => field)),
+    )
+}
+
+spec fn Arrangement.is_of<Style: Owned + Copy>(
+  self,
+  letters: [List<List<Letter>>],
+  entries: [Entry<Style>],
+  columns: [Column],
+  layout: BoardLayout,
+) -> Bool {
+  @places.size == columns.size
+    and column.are_apart(@places, layout.width)
+    and @blocks.size == entries.size
+    and every at, entry in entries {
+      at < letters.size and are_blocks_of(@blocks[at], entry, letters[at], columns, @places)
+    }
+}
+
+spec fn are_blocks_of<Style: Owned + Copy>(
+  blocks: [Block<Style>],
+  entry: [Field<Style>],
+  letters: [List<Letter>],
+  columns: [Column],
+  places: [Place],
+) -> Bool {
+  blocks.size == entry.size and every at, block in blocks {
+    at < min(letters.size, min(columns.size, places.size))
+      and block.is_of(letters[at], styles_of(entry[at]), columns[at], places[at])
+  }
+}
+
+spec fn board_fits<Style: Owned>(arranged: Arrangement<Style>?, layout: BoardLayout) -> Bool {
+  arrangement = arranged else return false
+  max_height = layout.height else return true
+  board.rows_needed(arrangement.blocks, layout.entry_gap) <= max_height
+}
+
+spec fn is_true_of_board<Style: Owned>(
+  reason: NoFit,
+  arranged: Arrangement<Style>?,
+  layout: BoardLayout,
+) -> Bool {
+  match reason {
+    :no_font => false
+    :too_wide => arranged is none
+    :too_tall(height) => arranged is some(arrangement)
+      and height == min(board.rows_needed(arrangement.blocks, layout.entry_gap), Int.max_value())
+      and layout.height is some(max_height)
+      and height > max_height
+  }
 }
 
 proof fn heights_add_up(lines: [Line]) {

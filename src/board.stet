@@ -4,8 +4,8 @@ part board_spec
 import ./banner { Align, Cell, has_look, margin_of }
 import ./column { Column, Place }
 import ./letter { Letter }
-import ./line { Line, marks_have_planned_looks }
-import ./plan { look_at }
+import ./line { Line, marks_have_planned_looks, plans_in }
+import ./plan { are_all_seen, columns_of, look_at }
 import ./wrap
 
 // A field's lines, and where they go. `styles` has the style of each of its spans.
@@ -28,6 +28,9 @@ pub fn Block.new(
   column: Column,
   place: Place,
 ) -> Block<Style> {
+  from letters
+  claim result.is_of(letters, styles, column, place)
+
   lines = wrap.lines_of(letters, place.width, column.wrap) else panic("the column is too narrow")
   Block { lines, styles, place, align: column.align }
 }

@@ -1,6 +1,23 @@
 // What it means for a board's rows to show its fields. None of this is compiled.
 part of board
 
+// Says whether the block has the lines that a banner of these letters would have in this column.
+pub spec fn Block.is_of(
+  self,
+  letters: [Letter],
+  styles: [Style],
+  column: Column,
+  place: Place,
+) -> Bool {
+  @place == place
+    and @align == column.align
+    and identical(@styles, styles)
+    and wrap.plans_for(letters, place.width, column.wrap) is some(plans)
+    and identical(plans_in(@lines), plans)
+    and identical(wrap.shown_on(plans), wrap.shown(letters))
+    and plans.all(planned => are_all_seen(planned.letters, columns_of(planned.letters)))
+}
+
 // Says whether the rows show these entries, top first, with their gaps and nothing else.
 pub spec fn shows<Style: Owned>(
   rows: [List<Cell<Style>>],
@@ -137,7 +154,7 @@ pub spec fn are_in_order<Style: Owned>(blocks: [Block<Style>]) -> Bool {
 }
 
 // Says whether a row ends within one of the blocks, and has no blank Braille pattern.
-spec fn is_tidy<Style: Owned>(row: [Cell<Style>], blocks: [Block<Style>]) -> Bool {
+pub spec fn is_tidy<Style: Owned>(row: [Cell<Style>], blocks: [Block<Style>]) -> Bool {
   (row.size == 0 or any block in blocks { row.size <= block.place.end() })
     and every cell in row { cell.char != '\u{2800}' }
 }

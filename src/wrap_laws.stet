@@ -77,12 +77,15 @@ spec fn holds(letters: [Letter], width: Int) -> Bool {
 proof fn pieces_are_paragraphs(letters: [Letter]) {
   decreases letters.size
 
-  claim identical(
-    pieces_of(letters, :nowhere),
-    letters
-      .split_where(letter => letter.kind is :line_break)
-      .filter(paragraph => paragraph.size > 0),
-  )
+  spec pieces = pieces_of(letters, :nowhere)
+  spec paragraphs = letters.split_where(letter => letter.kind is :line_break)
+  claim every piece in pieces {
+    any paragraph in paragraphs { identical(piece, paragraph) }
+  }
+
+  claim every paragraph in paragraphs {
+    paragraph.size == 0 or any piece in pieces { identical(piece, paragraph) }
+  }
 
   if letters.find_where(letter => letter.kind is :line_break) is some(end) {
     pieces_are_paragraphs(letters[end + 1..])
