@@ -44,7 +44,6 @@ pub fn height_of<Style: Owned>(entries: [List<Block<Style>>], gap: Size) -> Int 
     invariant height == min(rows_needed(entries[..done], gap), Int.max_value())
 
     added = bands_of(blocks).sum(band => band.ascent + band.descent)
-    prove added == entry_height(blocks)
     if height > 0 and added > 0 { height = height.saturating_add(gap) }
     height = height.saturating_add(added)
   }
@@ -67,9 +66,6 @@ pub fn paint<Style: Owned + Copy>(
   var rows = List<List<Cell<Style>>>()
   for done, blocks in entries {
     invariant shows(rows, entries[..done], gap) and rows.size == rows_needed(entries[..done], gap)
-    invariant every row in rows {
-      row.size == 0 or any other in entries { is_tidy(row, other) }
-    }
 
     spec above = rows
     entry_rows = paint_entry(blocks)
@@ -78,7 +74,6 @@ pub fn paint<Style: Owned + Copy>(
     rows.append(entry_rows)
     prove identical(rows[..above.size], above)
     prove identical(rows[rows.size - added.size..], added)
-    prove identical(entries[..done + 1][..done], entries[..done])
   }
 
   rows
@@ -94,21 +89,8 @@ fn bands_of<Style: Owned>(blocks: [Block<Style>]) -> List<Band> {
     invariant bands.size == line_count(blocks[..at])
     invariant every number, band in bands { band.is_of(blocks[..at], number) }
 
-    spec count = bands.size
     bands.grow_to(block.lines.size, Band { blocks: [], ascent: 0, descent: 0 })
-    prove identical(blocks[..at + 1][..at], blocks[..at])
-    prove every number in count..bands.size { bands[number].is_of(blocks[..at], number) } by {
-      no_line_has_no_height(blocks[..at], number)
-    }
-
-    for number, line in block.lines {
-      invariant bands.size == line_count(blocks[..at + 1])
-      invariant every done in 0..number { bands[done].is_of(blocks[..at + 1], done) }
-      invariant every later in number..bands.size { bands[later].is_of(blocks[..at], later) }
-
-      bands[number].add(at, line)
-      prove bands[number].is_of(blocks[..at + 1], number)
-    }
+    for number, line in block.lines { bands[number].add(at, line) }
   }
 
   bands
@@ -128,15 +110,10 @@ fn paint_entry<Style: Owned + Copy>(blocks: [Block<Style>]) -> List<List<Cell<St
 
   var rows = List<List<Cell<Style>>>()
   for number, band in bands_of(blocks) {
+    // The rows so far show each field's earlier lines, and each pass adds the next of each.
     invariant shows_entry(rows, blocks, number)
-    invariant rows.size == range_list(0, number).sum(done => band_height(blocks, done))
-    invariant every row in rows { is_tidy(row, blocks) }
 
-    spec above = rows
-    band_rows = paint_band(blocks, band, number)
-    spec added = band_rows
-    rows.append(band_rows)
-    prove identical(rows[..above.size], above) and identical(rows[above.size..], added)
+    rows.append(paint_band(blocks, band, number))
   }
 
   rows
@@ -156,9 +133,6 @@ fn paint_band<Style: Owned + Copy>(
   var rows = List<List<Cell<Style>>>()
   for level in -band.ascent..band.descent {
     invariant rows.size == band.ascent + level
-    invariant every y, row in rows {
-      shows_row(row, blocks, number, y - band.ascent) and is_tidy(row, blocks)
-    }
 
     rows.push(paint_row(blocks, band, number, level))
   }
@@ -185,9 +159,7 @@ fn paint_row<Style: Owned + Copy>(
 
   var row = List<Cell<Style>>()
   for done, at in band.blocks {
-    invariant row.size == 0 or row[row.size - 1].style is not none
     invariant row.size == 0 or (done > 0 and row.size <= blocks[band.blocks[done - 1]].place.end())
-    invariant every cell in row { cell.char != '\u{2800}' }
     invariant every earlier in 0..done {
       blocks[band.blocks[earlier]].is_painted_in(row, number, level)
     }

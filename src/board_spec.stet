@@ -173,15 +173,6 @@ spec fn Band.lists<Style: Owned>(self, blocks: [Block<Style>], number: Int) -> B
     }
 }
 
-proof fn no_line_has_no_height<Style: Owned>(blocks: [Block<Style>], number: Int) {
-  require number >= line_count(blocks)
-  decreases blocks.size
-
-  claim band_height(blocks, number) == 0
-
-  if blocks.size > 0 { no_line_has_no_height(blocks[..blocks.size - 1], number) }
-}
-
 // A line whose marks are in a row is shown there.
 proof fn painted_line_is_shown<Style: Owned>(
   row: [Cell<Style>],

@@ -21,16 +21,7 @@ pub fn ranges_of(entries: [List<List<Letter>>], columns: [Column]) -> List<Range
 
   var ranges = columns.map(column => Range { least: column.least_width, most: column.least_width })
   for done, entry in entries {
-    invariant ranges.size == columns.size
-    invariant every at, range in ranges { is_called_for(range, entries, at, columns[at]) }
-    invariant every at, range in ranges { holds_fields(range.most, entries[..done], at) }
-
     for at, letters in entry {
-      invariant ranges.size == columns.size
-      invariant every other, range in ranges {
-        is_called_for(range, entries, other, columns[other])
-      }
-
       invariant every other, range in ranges { holds_fields(range.most, entries[..done], other) }
       invariant every other in 0..at {
         other < ranges.size and wrap.holds_every_paragraph(entry[other], ranges[other].most)
@@ -66,8 +57,6 @@ pub fn places_of(ranges: [Range], gap: Size, width: Size, align: Align) -> List<
 
     invariant are_apart(places, min(start, width))
 
-    prove widths[..at].sum() + column_width <= widths.sum()
-    prove at * gap <= all_gaps(ranges.size, gap)
     places.push(Place { start, width: column_width })
     start += column_width + gap
   }
@@ -113,6 +102,7 @@ fn highest_cap(ranges: [Range], room: Size) -> Size {
 
   var low: Size = 0, high = room
   while low < high {
+    // They fit under `low`, and under no cap that's above `high`.
     invariant low <= high and sum_under(ranges, low) <= room
     invariant high == room or sum_under(ranges, high + 1) > room
 

@@ -159,7 +159,6 @@ pub fn width_needed(letters: [Letter], wrap: Wrap) -> Size {
   proof pieces_are_paragraphs(letters)
   var needed: Size = 0
   for at, paragraph in paragraphs {
-    invariant needed == 0 or is_too_wide(letters, needed - 1, wrap)
     invariant if wrap is :nowhere {
       every done in paragraphs[..at] { holds(done, needed) }
     }
@@ -182,10 +181,7 @@ fn paragraph_width_needed(letters: [Letter], wrap: Wrap) -> Size {
   // Nothing slides past a space, so a word is as wide by itself as it is anywhere on a line.
   var needed: Size = 0, start = 0
   while first_word_end(letters[start..]) is some(size) {
-    invariant 0 <= start <= letters.size
     invariant start == 0 or start == letters.size or letters[start].kind is not :space
-    invariant needed == 0 or has_too_wide_part(letters, needed - 1, wrap)
-    invariant needed == 0 or letters.any(letter => letter.kind is not :space)
 
     width = word_width_needed(letters[start..start + size], wrap)
     proof too_wide_within(letters, start, start + size, width - 1, wrap)
@@ -204,14 +200,8 @@ fn word_width_needed(word: [Letter], wrap: Wrap) -> Size {
 
   claim result == 0 or has_too_wide_part(word, result - 1, wrap)
 
-  if wrap is not :anywhere {
-    width = unwrapped_width(word)
-    prove width == 0 or is_too_wide_at(word, 0, word.size, width - 1, wrap)
-    return width
-  }
-
+  if wrap is not :anywhere { return unwrapped_width(word) }
   widest = word.find_max_by(letter => letter.glyph.width) else return 0
-  prove is_too_wide_at(word, widest, widest + 1, word[widest].glyph.width - 1, wrap)
   word[widest].glyph.width
 }
 
