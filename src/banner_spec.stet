@@ -98,7 +98,7 @@ proof fn painted_rows_show_line<Style: Owned>(
   }
 }
 
-pub spec fn is_painted<Style: Owned>(
+spec fn is_painted<Style: Owned>(
   row: [Cell<Style>],
   marks: [Mark],
   line: Line,

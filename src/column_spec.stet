@@ -15,8 +15,7 @@ pub spec fn are_ranges_of(
   }
 }
 
-// Each end of a range is the column's least width, or else a field would be too wide in a cell
-// less.
+// Each end of a range is the column's least width, or else some field calls for that much.
 spec fn is_called_for(
   range: Range,
   entries: [List<List<Letter>>],
@@ -26,12 +25,17 @@ spec fn is_called_for(
   range.least >= column.least_width
     and (range.least == column.least_width
       or has_too_wide_field(entries, at, range.least - 1, column.wrap))
-    and (range.most == column.least_width
-      or has_too_wide_field(entries, at, range.most - 1, :nowhere))
+    and (range.most == column.least_width or has_line_as_wide(entries, at, range.most))
 }
 
 spec fn has_too_wide_field(entries: [List<List<Letter>>], at: Size, width: Int, how: Wrap) -> Bool {
   any entry in entries { at < entry.size and wrap.is_too_wide(entry[at], width, how) }
+}
+
+spec fn has_line_as_wide(entries: [List<List<Letter>>], at: Size, width: Int) -> Bool {
+  any entry in entries {
+    at < entry.size and wrap.has_paragraph_as_wide(entry[at], width)
+  }
 }
 
 spec fn holds_fields(width: Int, entries: [List<List<Letter>>], at: Size) -> Bool {

@@ -154,6 +154,7 @@ fn last_word_end(letters: [Letter], limit: Size) -> Size? {
 pub fn width_needed(letters: [Letter], wrap: Wrap) -> Size {
   claim result == 0 or is_too_wide(letters, result - 1, wrap)
   claim if wrap is :nowhere { holds_every_paragraph(letters, result) }
+  claim if wrap is :nowhere { result == 0 or has_paragraph_as_wide(letters, result) }
 
   paragraphs = letters.split_where(letter => letter.kind is :line_break)
   proof pieces_are_paragraphs(letters)
@@ -174,7 +175,7 @@ fn paragraph_width_needed(letters: [Letter], wrap: Wrap) -> Size {
 
   claim result == 0 or has_too_wide_part(letters, result - 1, wrap)
   claim result == 0 or wrap is :nowhere or letters.any(letter => letter.kind is not :space)
-  claim if wrap is :nowhere { holds(letters, result) }
+  claim if wrap is :nowhere { holds(letters, result) and result <= width_of(letters) }
 
   if wrap is :nowhere { return unwrapped_width(letters) }
 

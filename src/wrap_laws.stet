@@ -69,6 +69,10 @@ pub spec fn holds_every_paragraph(letters: [Letter], width: Int) -> Bool {
   every paragraph in pieces_of(letters, :nowhere) { holds(paragraph, width) }
 }
 
+pub spec fn has_paragraph_as_wide(letters: [Letter], width: Int) -> Bool {
+  any paragraph in pieces_of(letters, :nowhere) { width_of(paragraph) >= width }
+}
+
 // No width can hold a line that's wider than the largest Size.
 spec fn holds(letters: [Letter], width: Int) -> Bool {
   width_of(letters) <= width or width_of(letters) > Size.largest()
