@@ -120,7 +120,7 @@ With the demo's capitals, that prints:
 
 Each column starts as wide as its longest line. While the board is too wide, the widest column that
 can still narrow loses a cell, or the rightmost in a tie. A field is drawn in its column as a banner
-would be. The first lines of an entry's fields share a baseline, as do their second lines, and so on.
+would be. The first lines of an entry's fields share a baseline, and so do their later ones.
 
 The whole board uses the first choice of font that fits, and fails with a `NoFit` if none does. An
 entry may leave out its last fields, and one with no text takes no rows and no gap. One with more
@@ -179,9 +179,27 @@ These hold for every call that returns. That calls don't panic or run out of mem
   the reason is true of the last. Unless wrapping is off, a paragraph of only spaces never makes a
   font too wide.
 
+**From your entries to a board's `rows` and `columns`**
+- No row has more cells than the width, there are no more rows than the height, and no cell has
+  U+2800.
+- Every field's ink is inside its own column, which is where `columns` says in every entry. Columns
+  share no cell, and everything outside them is a blank with no style.
+- Each field's letters are drawn, slid, wrapped and aligned just as in a banner of its column's
+  width, and none of its ink is hidden or cut off. `missing` has just the board's missing letters,
+  once for each font's name.
+- An entry's first lines share a baseline, and are as high and as deep as their fonts, and so are
+  its later ones. The gap between entries lies only between those that have rows.
+- A column starts as wide as its widest line or its least width. The columns lose just enough cells
+  to fit, widest and then rightmost first, and are aligned as one block. One is spared only if it's at
+  its least width, or if a part of a field that can't be split would then be too wide for a line of
+  its own. That a column's fields still fit in it is checked on every call.
+- You get the first font that fits. One is passed over only if the columns are too wide at their
+  narrowest, or the rows and gaps are too tall. If none fits, the reason is true of the last. The
+  first entry with too many fields is refused before anything else.
+
 The code is proved to agree with plain definitions of a line (src/plan.stet), of wrapping
-(src/wrap_spec.stet) and of the rows (src/banner_spec.stet). `stet prove --list-claims` lists the
-claims.
+(src/wrap_spec.stet), of the rows (src/banner_spec.stet), and of a board's columns and rows
+(src/column_spec.stet and src/board_spec.stet). `stet prove --list-claims` lists the claims.
 
 ## What's only tested
 The proofs take the first four of these as they find them.
@@ -193,11 +211,15 @@ The proofs take the first four of these as they find them.
   print, is checked at run time as a letter is added.
 - A banner's `text()`, `runs()` and `width()`, the order of `missing`, and the reason that
   `Font.add` gives.
+- That a column can narrow to just the least width at which its fields would fit as banners, and
+  that an entry has rows just if it has text.
+- That time grows in step with the text.
 - Reading FIGlet fonts, including which of their letters are left out. That was tried on handwritten
   and generated files, and not on published fonts.
 
 tests/model.tests also compares whole banners with a slow model, on generated fonts and texts. It
 covers every rule, wrap and alignment, up to four preferred fonts, letters beyond ASCII, lines of
-spaces, and fonts that draw their own space or substitute, or use U+2800. tests/narrow.tests looks
-for lost letters in finished banners. test/importer.sh checks that a program which imports the
-package can prove claims of its own from these.
+spaces, and fonts that draw their own space or substitute, or use U+2800. tests/board_model.tests
+does the same for boards, with columns that narrow one cell at a time. tests/narrow.tests looks for
+lost letters in finished banners. test/importer.sh checks that a program which imports the package
+can prove claims of its own from these.
