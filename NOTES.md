@@ -1,7 +1,12 @@
 # Notes
 
 ## Open questions
-None.
+- What should a continued line do if it has no room for the whole indent? The ticket that added
+  indents moves every continued line by the whole indent, and wraps none differently. For "aaaa bbbb"
+  at width 5 with an indent of 2, that makes a row of 6 cells, against rule 3, or rule 10 in a
+  column. Those rules win, so such a line moves only as far as it can: here one cell, and none if
+  it's full. A full line then still looks like a new one. The other way is to wrap continued lines
+  earlier, which would mean giving up rule 13.
 
 ## Rules that must always hold
 1. Two visible strokes share a cell only when a merging rule permits it.
@@ -17,6 +22,8 @@ None.
 10. Every field of a board stays inside its own column, which is in the same place in every entry.
 11. A board keeps every rule that a banner must. Its letters are in order, and close, within each
     field. Those of different fields never slide together or merge, even with no gap.
+12. An indent never moves a line that I began myself.
+13. An indent never changes the font that I get, or where my text wraps.
 
 ## Other rules that a user would notice
 - If no font fits, rendering fails, since a clipped banner could show the wrong word or number.
@@ -47,6 +54,11 @@ None.
 - White space that a font lacks, such as a tab, is drawn as its space and isn't reported. A font's
   space is one column wide until you draw another.
 - A final `\n` adds no line, and empty text has no rows. An empty line is as high as its font.
+- A continued line that has no room for the whole indent moves right until it ends at the width, or
+  at its column's edge. All its rows move together, and any spaces that it keeps take room. Other
+  lines still get the whole indent.
+- If `:anywhere` splits the spaces that begin a paragraph, each line after the first is a continued
+  one, and its indent comes before the spaces that are on it.
 - A centered line leans left if it can't have the same room on both sides.
 - A line is as high as the fonts on it, and lines have no gap between them.
 - A letter is what a person sees as one character, and both spellings of an accented letter match.
