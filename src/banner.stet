@@ -70,21 +70,21 @@ pub fn paint<Style: Owned + Copy>(
     // The rows so far show the lines so far, and each pass adds one line's rows below them.
     invariant shows(rows, plans_in(lines[..done]), styles, width, align)
 
-    indent = align.indent(width - line.width)
+    margin = align.margin(width - line.width)
     spec above = rows
     for y, row in line.canvas.rows {
       invariant rows.size == above.size + y and identical(rows[..above.size], above)
 
-      rows.push(paint_row(row, indent, line, styles))
+      rows.push(paint_row(row, margin, line, styles))
     }
 
-    proof painted_rows_show_line(rows[above.size..], line, styles, indent)
+    proof painted_rows_show_line(rows[above.size..], line, styles, margin)
   }
 
   rows
 }
 
-pub fn Align.indent(self, spare_columns: Size) -> Size {
+pub fn Align.margin(self, spare_columns: Size) -> Size {
   match self {
     :left => 0
     :center => spare_columns / 2
@@ -94,14 +94,14 @@ pub fn Align.indent(self, spare_columns: Size) -> Size {
 
 pub fn paint_row<Style: Owned + Copy>(
   marks: [Mark],
-  indent: Size,
+  margin: Size,
   line: Line,
   styles: [Style],
 ) -> List<Cell<Style>> {
-  claim is_painted(result, marks, line, styles, indent)
+  claim is_painted(result, marks, line, styles, margin)
 
   if marks.is_empty() { return [] }
-  List.filled(indent, cell_of(:blank, line, styles))
+  List.filled(margin, cell_of(:blank, line, styles))
     + marks.map(mark => cell_of(mark, line, styles))
 }
 

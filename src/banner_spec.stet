@@ -74,21 +74,21 @@ proof fn painted_rows_show_line<Style: Owned>(
   rows: [List<Cell<Style>>],
   line: Line,
   styles: [Style],
-  indent: Size,
+  margin: Size,
 ) {
   require rows.size == line.canvas.rows.size
   require every y in 0..rows.size {
-    is_painted(rows[y], line.canvas.rows[y], line, styles, indent)
+    is_painted(rows[y], line.canvas.rows[y], line, styles, margin)
   }
 
-  claim shows_line(rows, line.plan(), styles, indent)
+  claim shows_line(rows, line.plan(), styles, margin)
 
   plan = line.plan()
   prove every level: Int {
     every x: Int {
       has_look(
         rows.get(plan.ascent + level) else [],
-        indent + x,
+        margin + x,
         look_at(plan.letters, level, x),
         styles,
       )
@@ -103,9 +103,9 @@ spec fn is_painted<Style: Owned>(
   marks: [Mark],
   line: Line,
   styles: [Style],
-  indent: Int,
+  margin: Int,
 ) -> Bool {
-  row.size == (if marks.is_empty() { 0 } else { indent + marks.size }) and every x in 0..row.size {
-    has_look(row, x, line.look_of(marks.get(x - indent) else :blank), styles)
+  row.size == (if marks.is_empty() { 0 } else { margin + marks.size }) and every x in 0..row.size {
+    has_look(row, x, line.look_of(marks.get(x - margin) else :blank), styles)
   }
 }

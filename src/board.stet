@@ -171,7 +171,7 @@ fn paint_row<Style: Owned + Copy>(
 
     block = blocks[at]
     line = block.lines[number]
-    start = block.place.start + block.align.indent(block.place.width - line.width)
+    start = block.place.start + block.align.margin(block.place.width - line.width)
     row.append(banner.paint_row(line.canvas.row(level), start - row.size, line, block.styles))
   }
 

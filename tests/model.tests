@@ -529,7 +529,7 @@ test "it agrees with the model on crowded lines" (seed: u64) {
   designs = List.filled_by(4, _ => random_design(edit rng, dots))
   var pieces = List<Piece>()
 
-  // Some texts have an indent, which may be wider than a line.
+  // Some texts begin with spaces, which may be wider than a line.
   if rng.below(4) == 0 {
     pieces.push(Piece { keys: List.filled(rng.below(9), Key.space), fonts: [] })
   }
