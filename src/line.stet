@@ -13,6 +13,8 @@ pub type Line {
   pub readonly columns: List<Size>,
   pub readonly canvas: Canvas,
   pub readonly width: Size,
+  // Whether it starts because the text wrapped.
+  pub is_continued: Bool = false,
 }
   claim @canvas.is_within(@width)
   claim @columns.size == @letters.size and is_faithful(@canvas, @letters, @columns)

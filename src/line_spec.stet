@@ -57,7 +57,12 @@ spec fn are_in_order(letters: [Letter], columns: [Size]) -> Bool {
 }
 
 pub spec fn Line.plan(self) -> Plan {
-  Plan { letters: @letters, ascent: @canvas.ascent, descent: @canvas.descent() }
+  Plan {
+    letters: @letters,
+    ascent: @canvas.ascent,
+    descent: @canvas.descent(),
+    is_continued: @is_continued,
+  }
 }
 
 pub spec fn plans_in(lines: [Line]) -> [Plan] { lines.map(line => line.plan()) }

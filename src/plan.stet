@@ -4,14 +4,15 @@ import ./font { Font }
 import ./glyph { Glyph, Ink }
 import ./letter { Letter }
 
-// What's on one line, and how many rows it has down to the baseline and below it.
-pub spec data Plan { letters: [Letter], ascent: Int, descent: Int }
+// What's on one line, and how many rows it has down to the baseline and below it. A continued
+// line is one that starts because the text wrapped.
+pub spec data Plan { letters: [Letter], ascent: Int, descent: Int, is_continued: Bool = false }
 
 pub spec fn Plan.height(self) -> Int { @ascent + @descent }
 
 // A line is as high and as deep as the fonts on it.
 pub spec fn plan_of(letters: [Letter]) -> Plan {
-  claim identical(result.letters, letters)
+  claim identical(result.letters, letters) and not result.is_continued
 
   last = letters.last() else return Plan { letters, ascent: 0, descent: 0 }
   before = plan_of(letters[..letters.size - 1])

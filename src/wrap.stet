@@ -76,20 +76,21 @@ fn paragraph_lines(letters: [Letter], max_width: Size, wrap: Wrap) -> List<Line>
   }
 
   claim if result is some(lines) { identical(shown_on(plans_in(lines)), shown(letters)) }
-  claim is_as_planned(result, paragraph_plans(letters, max_width, wrap))
+  claim is_as_planned(result, paragraph_plans(letters, max_width, wrap, false))
 
   var lines = List<Line>(), start = 0
   while start < letters.size {
     invariant 0 <= start <= letters.size
       and identical(shown_on(plans_in(lines)), shown(letters[..start]))
     invariant identical(
-      paragraph_plans(letters, max_width, wrap),
-      followed_by(plans_in(lines), paragraph_plans(letters[start..], max_width, wrap)),
+      paragraph_plans(letters, max_width, wrap, false),
+      followed_by(plans_in(lines), paragraph_plans(letters[start..], max_width, wrap, start > 0)),
     )
     decreases letters.size - start
 
     rest = letters[start..]
-    line = try first_line(rest, max_width, wrap)
+    var line = try first_line(rest, max_width, wrap)
+    line.is_continued = start > 0
     spec end = line.letters.size
     start += start_after(rest, line.letters.size)
     prove identical(rest[next_start(rest, end)..], letters[start..])

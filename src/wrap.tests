@@ -57,6 +57,25 @@ test wrapped {
   "\u{a0}\u{a0}", 1, :between_words   => "too wide"
 }
 
+// Shows a + for each line that's continued, and a - for each other.
+fn continued(text: Str, max_width: Size, wrap: Wrap) -> Text {
+  font = test_font()
+  lines = lines_of(letters_of(text, font, 0), max_width, wrap) else return "too wide"
+  lines.map(line => if line.is_continued { "+" } else { "-" }).join("")
+}
+
+test continued {
+  "ab cd ef", 2, :between_words        => "-++"
+  "abcde", 2, :anywhere                => "-++"
+  "a b\nc d\r\ne f", 1, :between_words => "-+-+-+"
+  "ab\n\ncd", 2, :nowhere              => "---"
+
+  // Spaces that are dropped start no line, and those that are split do.
+  "ab   \ncd", 2, :between_words       => "--"
+  "a b\n   \nc", 1, :anywhere          => "-+--"
+  "     ab", 2, :anywhere              => "-+++"
+}
+
 test "an empty line is as high as its font" {
   font = Font.new("test", 3, descent: 1)
   lines = try lines_of(letters_of("\n", font, 0), 0, :nowhere)

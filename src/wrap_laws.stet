@@ -110,7 +110,7 @@ proof fn pieces_stay_whole(letters: [Letter], max_width: Int, wrap: Wrap) {
     if loses_its_spaces(letters[..end], max_width, wrap) {
       pieces_around_gap(letters[..end], 0, end, wrap)
     } else {
-      paragraph_pieces_stay_whole(letters[..end], max_width, wrap)
+      paragraph_pieces_stay_whole(letters[..end], max_width, wrap, false)
     }
 
     pieces_stay_whole(letters[next..], max_width, wrap)
@@ -118,17 +118,22 @@ proof fn pieces_stay_whole(letters: [Letter], max_width: Int, wrap: Wrap) {
   }
 }
 
-proof fn paragraph_pieces_stay_whole(letters: [Letter], max_width: Int, wrap: Wrap) {
+proof fn paragraph_pieces_stay_whole(
+  letters: [Letter],
+  max_width: Int,
+  wrap: Wrap,
+  is_continued: Bool,
+) {
   require wrap is not :anywhere
   decreases letters.size
 
-  claim if paragraph_plans(letters, max_width, wrap) is some(plans) {
+  claim if paragraph_plans(letters, max_width, wrap, is_continued) is some(plans) {
     identical(pieces_on(plans, wrap), pieces_of(letters, wrap))
   }
 
   if line_end(letters, max_width, wrap) is some(end) {
     next = next_start(letters, end)
-    paragraph_pieces_stay_whole(letters[next..], max_width, wrap)
+    paragraph_pieces_stay_whole(letters[next..], max_width, wrap, true)
     pieces_around_gap(letters, end, next, wrap)
   }
 }
@@ -174,22 +179,27 @@ proof fn only_too_wide_is_refused(letters: [Letter], max_width: Int, wrap: Wrap)
   if letters.size > 0 {
     end = letters.find_where(letter => letter.kind is :line_break) else letters.size
     next = min(end + 1, letters.size)
-    only_too_wide_paragraph_is_refused(letters[..end], max_width, wrap)
+    only_too_wide_paragraph_is_refused(letters[..end], max_width, wrap, false)
     only_too_wide_is_refused(letters[next..], max_width, wrap)
   }
 }
 
-proof fn only_too_wide_paragraph_is_refused(letters: [Letter], max_width: Int, wrap: Wrap) {
+proof fn only_too_wide_paragraph_is_refused(
+  letters: [Letter],
+  max_width: Int,
+  wrap: Wrap,
+  is_continued: Bool,
+) {
   require every letter in letters { letter.kind is not :line_break }
   decreases letters.size
 
-  claim if paragraph_plans(letters, max_width, wrap) is none {
+  claim if paragraph_plans(letters, max_width, wrap, is_continued) is none {
     has_too_wide_part(letters, max_width, wrap)
   }
 
   if line_end(letters, max_width, wrap) is some(end) {
     next = next_start(letters, end)
-    only_too_wide_paragraph_is_refused(letters[next..], max_width, wrap)
+    only_too_wide_paragraph_is_refused(letters[next..], max_width, wrap, true)
     too_wide_within(letters, next, letters.size, max_width, wrap)
   } else {
     if letters.size > 0 {

@@ -11,7 +11,7 @@ pub spec fn plans_for(letters: [Letter], max_width: Int, wrap: Wrap) -> [Plan]? 
   first = if end == 0 or loses_its_spaces(letters[..end], max_width, wrap) {
     [empty_plan(letters[0].font)]
   } else {
-    try paragraph_plans(letters[..end], max_width, wrap)
+    try paragraph_plans(letters[..end], max_width, wrap, false)
   }
 
   followed_by(first, plans_for(letters[min(end + 1, letters.size)..], max_width, wrap))
@@ -24,14 +24,21 @@ spec fn loses_its_spaces(paragraph: [Letter], max_width: Int, wrap: Wrap) -> Boo
     and width_of(paragraph) > max_width
 }
 
-spec fn paragraph_plans(letters: [Letter], max_width: Int, wrap: Wrap) -> [Plan]? {
+// Every line of a paragraph but its first is continued. `is_continued` says whether these letters
+// are what's left of one after it has wrapped.
+spec fn paragraph_plans(
+  letters: [Letter],
+  max_width: Int,
+  wrap: Wrap,
+  is_continued: Bool,
+) -> [Plan]? {
   decreases letters.size
 
   if letters.is_empty() { return [] }
   end = try line_end(letters, max_width, wrap)
   followed_by(
-    [plan_of(letters[..end])],
-    paragraph_plans(letters[next_start(letters, end)..], max_width, wrap),
+    [Plan { ..plan_of(letters[..end]), is_continued }],
+    paragraph_plans(letters[next_start(letters, end)..], max_width, wrap, true),
   )
 }
 
