@@ -44,6 +44,9 @@ pub data Layout {
   height: Size? = none,
   wrap: Wrap = :between_words,
   align: Align = :left,
+  // How far a left-aligned line moves right if it starts because the text wrapped. It stops at
+  // `width`.
+  indent: Size = 0,
 }
 
 // Says why there's no banner. If several fonts were tried, it's about the last.
@@ -147,7 +150,7 @@ fn render_choice<Style: Owned + Copy>(
   proof heights_add_up(lines)
   if layout.height is some(max_height) and height > max_height { fail :too_tall(height) }
 
-  rows = banner.paint(lines, styles_of(spans), layout.width, layout.align)
+  rows = banner.paint(lines, styles_of(spans), layout.width, layout.align, layout.indent)
   Banner { rows, choice, missing: missing_among(letters) }
 }
 

@@ -12,7 +12,7 @@ spec fn is_banner_of<Style: Owned + Copy>(
   wrap.plans_for(letters, layout.width, layout.wrap) is some(plans)
     and identical(wrap.shown_on(plans), wrap.shown(letters))
     and plans.all(planned => are_all_seen(planned.letters, columns_of(planned.letters)))
-    and banner.shows(found.rows, plans, styles_of(spans), layout.width, layout.align)
+    and banner.shows(found.rows, plans, styles_of(spans), layout.width, layout.align, layout.indent)
     and lists_missing(found.missing, letters)
 }
 

@@ -59,18 +59,19 @@ pub fn paint<Style: Owned + Copy>(
   styles: [Style],
   width: Size,
   align: Align,
+  indent: Size,
 ) -> List<List<Cell<Style>>> {
   claim every row in result { row.size <= width }
   claim result.size == lines.sum(line => line.canvas.rows.size)
-  claim shows(result, plans_in(lines), styles, width, align)
+  claim shows(result, plans_in(lines), styles, width, align, indent)
   claim has_no_braille_blank(result)
 
   var rows = List<List<Cell<Style>>>()
   for done, line in lines {
     // The rows so far show the lines so far, and each pass adds one line's rows below them.
-    invariant shows(rows, plans_in(lines[..done]), styles, width, align)
+    invariant shows(rows, plans_in(lines[..done]), styles, width, align, indent)
 
-    margin = align.margin(width - line.width)
+    margin = line_margin(line, width, align, indent)
     spec above = rows
     for y, row in line.canvas.rows {
       invariant rows.size == above.size + y and identical(rows[..above.size], above)
@@ -82,6 +83,14 @@ pub fn paint<Style: Owned + Copy>(
   }
 
   rows
+}
+
+// Returns the number of blanks before a line. An indent takes only the room that the line leaves,
+// since it may neither change where the text wraps nor make a row too wide.
+pub fn line_margin(line: Line, width: Size, align: Align, indent: Size) -> Size {
+  spare_columns = width - line.width
+  if align is :left and line.is_continued { return min(indent, spare_columns) }
+  align.margin(spare_columns)
 }
 
 pub fn Align.margin(self, spare_columns: Size) -> Size {

@@ -8,12 +8,13 @@ pub spec fn shows<Style: Owned>(
   styles: [Style],
   width: Int,
   align: Align,
+  indent: Int,
 ) -> Bool {
   last = plans.last() else return rows.is_empty()
   top = rows.size - last.height()
   0 <= top <= rows.size
-    and shows(rows[..top], plans[..plans.size - 1], styles, width, align)
-    and shows_line(rows[top..], last, styles, margin_of(last, width, align))
+    and shows(rows[..top], plans[..plans.size - 1], styles, width, align, indent)
+    and shows_line(rows[top..], last, styles, margin_of(last, width, align, indent))
 }
 
 pub spec fn has_no_braille_blank<Style: Owned>(rows: [List<Cell<Style>>]) -> Bool {
@@ -22,9 +23,9 @@ pub spec fn has_no_braille_blank<Style: Owned>(rows: [List<Cell<Style>>]) -> Boo
   }
 }
 
-pub spec fn margin_of(plan: Plan, width: Int, align: Align) -> Int {
+pub spec fn margin_of(plan: Plan, width: Int, align: Align, indent: Int) -> Int {
   match align {
-    :left => 0
+    :left => if plan.is_continued { min(indent, width - width_of(plan.letters)) } else { 0 }
     :center => (width - width_of(plan.letters)) / 2
     :right => width - width_of(plan.letters)
   }

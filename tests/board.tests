@@ -3,13 +3,13 @@ import lettering {
   Board, BoardLayout, Column, Entry, Font, Missing, Span, TooManyFields, render_board,
 }
 
-fn small() -> Font {
+pub fn small() -> Font {
   var font = Font.new("small", 1)
   for char in "abcdefghijklmnopqrstuvwxyz0123456789".chars { font.add("{char}", ["{char}"]) }
   font
 }
 
-fn large() -> Font {
+pub fn large() -> Font {
   var font = Font.new("large", 2)
   font.add("a", ["AA", "AA"])
   font.add("b", ["BB", "BB"])

@@ -268,14 +268,15 @@ fn slide(shapes: [Shape]) -> List<Placed> {
 
 fn width_of(line: [Placed]) -> Int { line.map(placed => placed.end()).max() else 0 }
 
-fn line_of(line: [Placed], layout: Layout) -> ModelLine {
+fn line_of(line: [Placed], layout: Layout, is_continued: Bool) -> ModelLine {
   ascent = line.map(placed => placed.shape.design.ascent).max() else 0
   descent = line.map(placed => placed.shape.design.descent).max() else 0
 
-  // A centered line leans left if it can't have the same room on both sides.
+  // A centered line leans left if it can't have the same room on both sides. An indented one stops
+  // at the width.
   var margin = 0
   while match layout.align {
-    :left => false
+    :left => is_continued and margin < layout.indent and margin + width_of(line) < layout.width
     :center => 2 * (margin + 1) + width_of(line) <= layout.width
     :right => margin + width_of(line) < layout.width
   } {
@@ -305,10 +306,11 @@ fn paragraph_lines(shapes: [Shape], layout: Layout) -> List<ModelLine> fails NoF
     return [shapes[0].design.empty_line()]
   }
 
-  wrapped_lines(shapes, layout)
+  wrapped_lines(shapes, layout, false)
 }
 
-fn wrapped_lines(shapes: [Shape], layout: Layout) -> List<ModelLine> fails NoFit {
+fn wrapped_lines(shapes: [Shape], layout: Layout, is_continued: Bool) -> List<ModelLine>
+    fails NoFit {
   if shapes.is_empty() { return [] }
   var fitting = List<Int>()
   for end in 1..=shapes.size {
@@ -329,7 +331,7 @@ fn wrapped_lines(shapes: [Shape], layout: Layout) -> List<ModelLine> fails NoFit
   var rest = shapes[end..]
   follows_word = shapes[..end].any(shape => not shape.is_space())
   while follows_word and rest.first() is some(next) and next.is_space() { rest = rest[1..] }
-  [line_of(slide(shapes[..end]), layout)] + wrapped_lines(rest, layout)
+  [line_of(slide(shapes[..end]), layout, is_continued)] + wrapped_lines(rest, layout, true)
 }
 
 // `designs` has the one that each piece is drawn in.
@@ -463,6 +465,7 @@ test "it agrees with the model" (
   width: Width,
   wrap: Wrap,
   align: Align,
+  indent: Size,
 ) {
   // A generated list is often empty, and then nothing is drawn.
   expect_same(designs, each(preference, [0, 1]), pieces, Layout {
@@ -470,6 +473,7 @@ test "it agrees with the model" (
     height: each(none, some(Size(6))),
     wrap,
     align,
+    indent,
   })
 }
 
@@ -544,6 +548,7 @@ test "it agrees with the model on crowded lines" (seed: u64) {
     height: if rng.below(2) == 0 { none } else { rng.below(16) },
     wrap: Wrap.all[rng.below(3)],
     align: Align.all[rng.below(3)],
+    indent: rng.below(6),
   }
 
   expect_same(designs, random_preference(edit rng), pieces, layout)
@@ -559,6 +564,12 @@ test "it agrees with the model on lines of spaces, in mixed fonts" (seed: u64) {
     random_piece(edit rng, List.filled(1 + rng.below(2), key))
   })
 
-  layout = Layout { width: rng.below(10), wrap: each(Wrap.all), align: Align.all[rng.below(3)] }
+  layout = Layout {
+    width: rng.below(10),
+    wrap: each(Wrap.all),
+    align: Align.all[rng.below(3)],
+    indent: rng.below(4),
+  }
+
   expect_same(designs, random_preference(edit rng), pieces, layout)
 }
