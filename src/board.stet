@@ -1,7 +1,7 @@
 // Sets the fields of a board's entries side by side, and the entries one below another.
 part board_spec
 
-import ./banner { Align, Cell, has_look, margin_of }
+import ./banner { Align, Cell, has_look, line_margin, margin_of }
 import ./column { Column, Place }
 import ./letter { Letter }
 import ./line { Line, marks_have_planned_looks, plans_in }
@@ -14,6 +14,7 @@ pub type Block<Style: Owned> {
   pub readonly styles: List<Style>,
   pub readonly place: Place,
   pub readonly align: Align,
+  pub readonly indent: Size,
 }
   claim every line in @lines { line.width <= @place.width }
 
@@ -32,7 +33,7 @@ pub fn Block.new(
   claim result.is_of(letters, styles, column, place)
 
   lines = wrap.lines_of(letters, place.width, column.wrap) else panic("the column is too narrow")
-  Block { lines, styles, place, align: column.align }
+  Block { lines, styles, place, align: column.align, indent: column.indent }
 }
 
 // Returns the number of rows that `paint` would make, or the largest Int if it's more than that.
@@ -171,7 +172,7 @@ fn paint_row<Style: Owned + Copy>(
 
     block = blocks[at]
     line = block.lines[number]
-    start = block.place.start + block.align.margin(block.place.width - line.width)
+    start = block.place.start + line_margin(line, block.place.width, block.align, block.indent)
     row.append(banner.paint_row(line.canvas.row(level), start - row.size, line, block.styles))
   }
 

@@ -11,6 +11,7 @@ pub spec fn Block.is_of(
 ) -> Bool {
   @place == place
     and @align == column.align
+    and @indent == column.indent
     and identical(@styles, styles)
     and wrap.plans_for(letters, place.width, column.wrap) is some(plans)
     and identical(plans_in(@lines), plans)
@@ -140,7 +141,7 @@ spec fn Block.is_shown_in(self, row: [Cell<Style>], number: Int, level: Int) -> 
   opaque
 
   line = @lines.get(number) else return true
-  left = @place.start + margin_of(line.plan(), @place.width, @align, 0)
+  left = @place.start + margin_of(line.plan(), @place.width, @align, @indent)
   every x: Int {
     look = look_at(line.letters, level, x)
     if @place.has(left + x) { has_look(row, left + x, look, @styles) } else { look is :blank }
@@ -186,7 +187,7 @@ proof fn painted_line_is_shown<Style: Owned>(
   claim block.is_shown_in(row, number, level)
 
   line = block.lines[number]
-  left = block.place.start + margin_of(line.plan(), block.place.width, block.align, 0)
+  left = block.place.start + margin_of(line.plan(), block.place.width, block.align, block.indent)
   prove every x: Int {
     look = look_at(line.letters, level, x)
     if block.place.has(left + x) {
@@ -201,7 +202,7 @@ proof fn painted_line_is_shown<Style: Owned>(
 
 spec fn Block.is_painted_in(self, row: [Cell<Style>], number: Int, level: Int) -> Bool {
   line = @lines.get(number) else return true
-  left = @place.start + margin_of(line.plan(), @place.width, @align, 0)
+  left = @place.start + margin_of(line.plan(), @place.width, @align, @indent)
   every x in @place.start..@place.end() {
     has_look(row, x, line.look_of(line.canvas.mark(level, x - left)), @styles)
   }

@@ -6,8 +6,13 @@ import ./letter { Letter }
 import ./wrap { Wrap, width_needed }
 
 // How one of a board's columns sets out its fields. With a `least_width`, a field can change
-// without moving its neighbors.
-pub data Column { align: Align = :left, wrap: Wrap = :between_words, least_width: Size = 0 }
+// without moving its neighbors. The `indent` is as in a banner, and stops at the column's edge.
+pub data Column {
+  align: Align = :left,
+  wrap: Wrap = :between_words,
+  least_width: Size = 0,
+  indent: Size = 0,
+}
 
 // Where a column is. `start` is its first cell in every row, counting from 0.
 pub data Place { start: Size, width: Size }

@@ -142,6 +142,38 @@ test "a field of only spaces widens its column, but never makes the board too wi
   expect rows(plain(texts, two, BoardLayout { width: 4 })) == ["...b", "a..b", ""]
 }
 
+test "a column's continued lines are indented" {
+  texts: List<List<Text>> = [["billing", "up", "42"], ["mail queue", "down", "120"]]
+  board = plain(texts, [Column { indent: 2 }] + aligned[1..], BoardLayout { width: 19 })
+  expect starts(board) == [0, 10, 16] and widths(board) == [8, 4, 3]
+  expect rows(board) == ["billing....up....42", "mail......down..120", "..queue"]
+}
+
+test "each column has its own indent, whatever the board's alignment" {
+  texts: List<List<Text>> = [["aaa bbb ccc d", "eee fff g"]]
+  columns = [Column { indent: 1 }, Column { indent: 2 }]
+  at_20 = plain(texts, columns, BoardLayout { width: 20, align: :right })
+  expect starts(at_20) == [0, 11] and widths(at_20) == [9, 9]
+  expect rows(at_20) == ["aaa.bbb....eee.fff.g", ".ccc.d"]
+  at_16 = plain(texts, columns, BoardLayout { width: 16, align: :right })
+  expect starts(at_16) == [0, 9] and widths(at_16) == [7, 7]
+  expect rows(at_16) == ["aaa.bbb..eee.fff", ".ccc.d.....g"]
+}
+
+test "a column that's centered or right-aligned isn't indented" {
+  columns = [Column { align: :center, indent: 3 }, Column { align: :right, indent: 3 }]
+  expect rows(plain([["aaaa bb", "cccc dd"]], columns, BoardLayout { width: 10 }))
+    == ["aaaa..cccc", ".bb.....dd"]
+}
+
+test "an indent stops at its column's edge, and doesn't widen it or take the gap" {
+  texts: List<List<Text>> = [["aaaa bbb cccc", "dddd eee ffff"]]
+  column = Column { indent: each(Size(2), Size.largest()) }
+  board = plain(texts, [column, column], BoardLayout { width: 10 })
+  expect starts(board) == [0, 6] and widths(board) == [4, 4]
+  expect rows(board) == ["aaaa..dddd", ".bbb...eee", "cccc..ffff"]
+}
+
 test "huge gaps between entries are too tall, however many there are" {
   layout = BoardLayout { width: 80, height: 24, entry_gap: Size.largest() }
   (count, height) = each((2, Size.largest() + 2), (1000, Int.max_value()))

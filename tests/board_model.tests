@@ -15,7 +15,12 @@ data ModelBoard { rows: List<Row>, starts: List<Int>, widths: List<Int> }
 const ample_width = 40
 
 fn ModelField.lines(self, column: Column, width: Int) -> List<ModelLine> fails NoFit {
-  model.model_lines(@pieces, @designs, Layout { width, wrap: column.wrap, align: column.align })
+  model.model_lines(@pieces, @designs, Layout {
+    width,
+    wrap: column.wrap,
+    align: column.align,
+    indent: column.indent,
+  })
 }
 
 fn ModelField.fits(self, column: Column, width: Int) -> Bool {
@@ -191,6 +196,7 @@ fn random_column(edit rng: random.Rng) -> Column {
     align: Align.all[rng.below(3)],
     wrap: Wrap.all[rng.below(3)],
     least_width: if rng.below(3) == 0 { rng.below(10) } else { 0 },
+    indent: rng.below(5),
   }
 }
 
