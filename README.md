@@ -80,6 +80,13 @@ that runs out stays with its last.
 | `height` | The most rows, if there's a limit. |
 | `wrap` | `:between_words` (the default), `:nowhere`, or `:anywhere`, which also splits a word that's wider than a line. `\n` always starts a line. |
 | `align` | `:left` (the default), `:center` or `:right`, within `width`. The margin is made of cells, so use `:left` with a huge width. |
+| `indent` | How many cells further right a left-aligned line starts if it's a continued one. It's 0 by default. |
+
+A continued line is one that starts because the text wrapped, between words or within one. The first
+line isn't one, and nor is a line after a `\n`. The indent is made of blanks with no style, and has no
+effect on text that's centered or right-aligned. It only moves lines, so the font and the wrapping
+are the same as without it. **A line that has no room for the whole indent moves only as far as it
+can,** and one that fills the width doesn't move.
 
 | In the `Banner` | Meaning |
 |-|-|
@@ -100,7 +107,7 @@ fn entry(texts: [Str]) -> Entry<()> { texts.map(text => [Span { text, style: () 
 
 fn print_board(fonts: [Font]) {
   entries = [entry(["API", "UP", "7"]), entry(["MAIL QUEUE", "DOWN", "120"])]
-  columns = [Column {}, Column { align: :center }, Column { align: :right }]
+  columns = [Column { indent: 2 }, Column { align: :center }, Column { align: :right }]
   board = lettering.render_board(entries, columns, fonts, BoardLayout { width: 44 })
   Console.print(board.banner.text())
 }
@@ -113,9 +120,9 @@ With the demo's capitals, that prints:
 ┌┬┐┌─┐╷╷             ┌─╮┌─┐╷ ╷┌┐╷  ╶┐ ╶─╮╭─╮
 │││├─┤││             │ ││ │││││││   │ ╭─╯│ │
 ╵ ╵╵ ╵╵└─╴           └─╯└─┘└┴┘╵└┘  ╶┴╴└─╴╰─╯
-┌─┐╷ ╷┌─╴╷ ╷┌─╴
-│╷││ │├╴ │ │├╴
-└┼┘└─┘└─╴└─┘└─╴
+  ┌─┐╷ ╷┌─╴╷ ╷┌─╴
+  │╷││ │├╴ │ │├╴
+  └┼┘└─┘└─╴└─┘└─╴
 ```
 
 Each column starts as wide as its longest line. While the board is too wide, the widest column that
@@ -129,6 +136,7 @@ fields than there are columns fails with `TooManyFields`, which has its position
 | In a `Column` | Meaning |
 |-|-|
 | `align`, `wrap` | As in a `Layout`, but within the column. |
+| `indent` | As in a `Layout`, going by the column's `align`. It never widens the column, so a line stops at the column's edge. |
 | `least_width` | The column is never narrower, so a changing count needn't move its neighbors. It's 0 by default. |
 
 | In the `BoardLayout` | Meaning |

@@ -49,7 +49,7 @@ fn print_boards() {
     service("BILLING", "UP", "42"),
     service("MAIL QUEUE", "DOWN", "120"),
   ]
-  columns = [Column {}, Column { align: :center }, Column { align: :right }]
+  columns = [Column { indent: 2 }, Column { align: :center }, Column { align: :right }]
   for width in [80, 44, 20] {
     Console.print("=".repeat(width))
     layout = BoardLayout { width, align: :center }

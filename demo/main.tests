@@ -14,7 +14,7 @@ test "the banner and the board wrap, and then step down to smaller fonts" with E
   expect rows[26..28] == ["╶┴╴╰─╯·  ╵  ╵PM ALL", "    SYSTEMS GO!"]
   expect rows[29] == "              ┌─┐┌─┐╷                         ╷ ╷┌─┐           ╶─┐"
   expect rows[45] == "┌┬┐┌─┐╷╷             ┌─╮┌─┐╷ ╷┌┐╷  ╶┐ ╶─╮╭─╮"
-    and rows[48] == "┌─┐╷ ╷┌─╴╷ ╷┌─╴"
+    and rows[48] == "  ┌─┐╷ ╷┌─╴╷ ╷┌─╴"
   expect rows[52..]
-    == ["API         UP     7", "BILLING     UP    42", "MAIL       DOWN  120", "QUEUE"]
+    == ["API         UP     7", "BILLING     UP    42", "MAIL       DOWN  120", "  QUEUE"]
 }
