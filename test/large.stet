@@ -15,6 +15,14 @@ fn main() {
   // A 0 is five rows high, and adds six columns to the wall that it shares. So a word takes 25.
   words = "0000 ".repeat(letter_count / 5)
   check("many lines", words.trim_end(), Layout { width: 80 }, letter_count / 15 * 5, 77)
+  check("indented", words.trim_end(), Layout { width: 80, indent: 2 }, letter_count / 15 * 5, 79)
+  check(
+    "a huge indent",
+    words.trim_end(),
+    Layout { width: 80, indent: Size.largest() },
+    letter_count / 15 * 5,
+    80,
+  )
   check("one line", words, Layout { width: Size.largest() }, 5, letter_count / 5 * 26)
   check(
     "one word",

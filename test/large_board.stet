@@ -39,6 +39,14 @@ fn main() {
   others = List.filled(count - 1, short[0])
   long: List<Text> = ["a ".repeat(count)]
   check("all narrow", [List.filled(count, Text("a b c"))], columns, narrowest, (3, narrowest))
+  indented = List.filled(count, Column { indent: Size.largest() })
+  check(
+    "all indented",
+    [List.filled(count, Text("aa b c"))],
+    indented,
+    narrowest + count,
+    (3, narrowest + count),
+  )
   check("one long field", [long + others], columns, narrowest, (count, narrowest))
   check("short entries", List.filled(count, short), columns, narrowest, (count, 1))
   check("a huge width", [long + others], columns, Size.largest(), (1, 5 * count - 3))
