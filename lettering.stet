@@ -6,7 +6,7 @@
 
 pub module
 
-part lettering_board, lettering_spec
+part lettering_board, lettering_laws, lettering_spec
 
 import ./src/banner
 import ./src/board { Block }

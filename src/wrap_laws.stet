@@ -229,3 +229,20 @@ proof fn too_wide_within(letters: [Letter], from: Int, to: Int, max_width: Int, 
     has_too_wide_part(letters, max_width, wrap)
   }
 }
+
+// The line that begins the text, or that follows one of its line breaks, is never a continued one.
+pub proof fn own_line_is_not_continued(letters: [Letter], start: Int, max_width: Int, wrap: Wrap) {
+  require 0 <= start < letters.size, start == 0 or letters[start - 1].kind is :line_break
+  decreases letters.size
+
+  claim if plans_for(letters, max_width, wrap) is some(plans) {
+    plans_for(letters[..start], max_width, wrap) is some(above)
+      and plans.get(above.size) is some(own)
+      and not own.is_continued
+  }
+
+  if start > 0 {
+    next = 1 + (letters.find_where(letter => letter.kind is :line_break) else letters.size)
+    own_line_is_not_continued(letters[next..], start - next, max_width, wrap)
+  }
+}
