@@ -1,5 +1,9 @@
 // Tries indents as a caller would. In the expected rows, a dot is a space.
-import lettering { Align, Banner, Font, Layout, Span, Wrap, render }
+import lettering {
+  Align, Banner, BoardLayout, Cell, Column, Entry, Font, Layout, Missing, NoFit, Place, Span, Wrap,
+  render, render_board,
+}
+import random
 import ./board { large, small }
 
 type Color = red
@@ -76,4 +80,52 @@ test indented {
 test "all of a line's rows move together, even if some have room to move further" {
   expect rows(in_red("gggg gaa", Layout { width: 4, indent: 3 }, [tail()]))
     == ["gggg", "jjjj", ".gaa", ".j"]
+}
+
+// Returns a row's cells in a column, without the plain blanks on either side of them.
+fn ink_in(row: [Cell<Color>], place: Place) -> List<Cell<Color>> {
+  cells = row[min(place.start, row.size)..].first_items(place.width)
+  first = cells.find_where(cell => cell.style is not none) else return []
+  last = cells.find_last_where(cell => cell.style is not none) else return []
+  copy cells[first..last + 1]
+}
+
+// Everything about a board but how far right its lines are.
+type Outcome =
+  | refused(NoFit)
+  | drawn(Size, List<Missing>, List<Place>, List<List<List<Cell<Color>>>>)
+
+fn outcome(texts: [List<Text>], columns: [Column], layout: BoardLayout) -> Outcome {
+  entries: List<Entry<Color>> =
+    texts.map(entry => entry.map(text => [Span { text, style: Color.red }]))
+  board = render_board(entries, columns, [large(), small()], layout) catch NoFit(reason) {
+    return :refused(reason)
+  }
+
+  ink = board.banner.rows.map(row => board.columns.map(place => ink_in(row, place)))
+  :drawn(board.banner.choice, board.banner.missing, board.columns, ink)
+}
+
+test "indents only move a board's lines, and only within their columns" (seed: u64) {
+  var rng = random.new(seed)
+  keys = ["a", "a", "b", "!", " ", " ", " ", "\n"]
+  columns = List.filled_by(1 + rng.below(3), _ => Column {
+    wrap: Wrap.all[rng.below(3)],
+    least_width: rng.below(4),
+    indent: [1, 2, 5, Size.largest()][rng.below(4)],
+  })
+
+  texts = List.filled_by(1 + rng.below(3), _ => columns.map(_ => {
+    List.filled_by(rng.below(12), _ => keys[rng.below(keys.size)]).join("")
+  }))
+
+  layout = BoardLayout {
+    width: rng.below(14 * columns.size),
+    height: rng.below(30),
+    align: Align.all[rng.below(3)],
+    column_gap: rng.below(3),
+  }
+
+  expect outcome(texts, columns, layout)
+    == outcome(texts, columns.map(column => Column { ..column, indent: 0 }), layout)
 }
