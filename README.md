@@ -186,15 +186,18 @@ These hold for every call that returns. That calls don't panic or run out of mem
   is too wide for a line of its own, or if the lines, filled in that way, are too tall. If none fits,
   the reason is true of the last. Unless wrapping is off, a paragraph of only spaces never makes a
   font too wide.
+- A left-aligned continued line moves right by the indent, or by the room that it leaves if that's
+  less. No other line moves, so the first line never does, nor one after a `\n`. The text wraps as
+  it would with no indent, and you get the same font.
 
 **From your entries to a board's `rows` and `columns`**
 - No row has more cells than the width, there are no more rows than the height, and no cell has
   U+2800.
 - Every field's ink is inside its own column, which is where `columns` says in every entry. Columns
   share no cell, and everything outside them is a blank with no style.
-- Each field's letters are drawn, slid, wrapped and aligned just as in a banner of its column's
-  width, and none of its ink is hidden or cut off. `missing` has just the board's missing letters,
-  once for each font's name.
+- Each field's letters are drawn, slid, wrapped, aligned and indented just as in a banner of its
+  column's width, and none of its ink is hidden or cut off. `missing` has just the board's missing
+  letters, once for each font's name.
 - An entry's first lines share a baseline, and are as high and as deep as their fonts, and so are
   its later ones. The gap between entries lies only between those that have rows.
 - A column starts as wide as its widest line or its least width. The columns lose just enough cells
@@ -221,13 +224,15 @@ The proofs take the first four of these as they find them.
   `Font.add` gives.
 - That a column can narrow to just the least width at which its fields would fit as banners, and
   that an entry has rows just if it has text.
+- That indents change neither a board's font and columns, nor whether and why it fails.
 - That time grows in step with the text.
 - Reading FIGlet fonts, including which of their letters are left out. That was tried on handwritten
   and generated files, and not on published fonts.
 
 tests/model.tests also compares whole banners with a slow model, on generated fonts and texts. It
-covers every rule, wrap and alignment, up to four preferred fonts, letters beyond ASCII, lines of
-spaces, and fonts that draw their own space or substitute, or use U+2800. tests/board_model.tests
-does the same for boards, with columns that narrow one cell at a time. tests/narrow.tests looks for
-lost letters in finished banners. test/importer.sh checks that a program which imports the package
-can prove claims of its own from these.
+covers every rule, wrap and alignment, indents, up to four preferred fonts, letters beyond ASCII,
+lines of spaces, and fonts that draw their own space or substitute, or use U+2800.
+tests/board_model.tests does the same for boards, with columns that narrow one cell at a time.
+tests/indent.tests compares boards with and without their indents. tests/narrow.tests looks for lost
+letters in finished banners. test/importer.sh checks that a program which imports the package can
+prove claims of its own from these.
