@@ -27,6 +27,7 @@ pub fn ranges_of(entries: [List<List<Letter>>], columns: [Column]) -> List<Range
   var ranges = columns.map(column => Range { least: column.least_width, most: column.least_width })
   for done, entry in entries {
     for at, letters in entry {
+      // Widening a column for this entry leaves it wide enough for the earlier ones.
       invariant every other, range in ranges { holds_fields(range.most, entries[..done], other) }
       invariant every other in 0..at {
         other < ranges.size and wrap.holds_every_paragraph(entry[other], ranges[other].most)
@@ -107,8 +108,10 @@ fn highest_cap(ranges: [Range], room: Size) -> Size {
 
   var low: Size = 0, high = room
   while low < high {
-    // They fit under `low`, and under no cap that's above `high`.
+    // They fit under `low`.
     invariant low <= high and sum_under(ranges, low) <= room
+
+    // They fit under no cap that's above `high`.
     invariant high == room or sum_under(ranges, high + 1) > room
 
     middle = (low + high + 1) / 2

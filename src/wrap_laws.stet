@@ -114,6 +114,8 @@ proof fn pieces_stay_whole(letters: [Letter], max_width: Int, wrap: Wrap) {
     }
 
     pieces_stay_whole(letters[next..], max_width, wrap)
+
+    // No piece spans the line break, so the first paragraph's pieces and the rest's make them all.
     pieces_around_gap(letters, end, next, wrap)
   }
 }
