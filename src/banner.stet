@@ -90,10 +90,12 @@ pub fn paint<Style: Owned + Copy>(
 pub fn line_margin(line: Line, width: Size, align: Align, indent: Size) -> Size {
   spare_columns = width - line.width
   if align is :left and line.is_continued { return min(indent, spare_columns) }
-  align.margin(spare_columns)
+  align.indent(spare_columns)
 }
 
-pub fn Align.margin(self, spare_columns: Size) -> Size {
+// Returns the margin that the alignment alone calls for. It has nothing to do with a layout's
+// `indent`, but keeps its name because programs that import the package can call it.
+pub fn Align.indent(self, spare_columns: Size) -> Size {
   match self {
     :left => 0
     :center => spare_columns / 2

@@ -51,7 +51,7 @@ pub fn places_of(ranges: [Range], gap: Size, width: Size, align: Align) -> List<
 
   room = try Size.of(width - i128(gap) * max(ranges.size - 1, 0))
   widths = try widths_within(ranges, room)
-  var places = List<Place>(), start: Int = align.margin(room - widths.sum())
+  var places = List<Place>(), start: Int = align.indent(room - widths.sum())
   spec margin = start
   for at, column_width in widths {
     invariant places.map(place => place.width) == widths[..at]
