@@ -2,11 +2,12 @@
 
 ## Open questions
 - What should a continued line do if it has no room for the whole indent? The ticket that added
-  indents moves every continued line by the whole indent, and wraps none differently. For "aaaa bbbb"
-  at width 5 with an indent of 2, that makes a row of 6 cells, against rule 3, or rule 10 in a
-  column. Those rules win, so such a line moves only as far as it can: here one cell, and none if
-  it's full. A full line then still looks like a new one. The other way is to wrap continued lines
-  earlier, which would mean giving up rule 13.
+  indents moves every continued line by the whole indent, and wraps none differently. For
+  "aaaa bbbb" at width 5 with an indent of 2, that makes a row of 6 cells, against rule 3, or rule
+  10 in a column. Those rules win, so such a line moves only as far as it can: here one cell, and
+  none if it's full. A full line then still looks like a new one. That happens on a board whenever a
+  column narrows to its longest word, and that word starts a continued line. The other way is to
+  wrap continued lines earlier and widen columns, which would mean giving up rule 13.
 
 ## Rules that must always hold
 1. Two visible strokes share a cell only when a merging rule permits it.

@@ -83,10 +83,10 @@ that runs out stays with its last.
 | `indent` | How many cells further right a left-aligned line starts if it's a continued one. It's 0 by default. |
 
 A continued line is one that starts because the text wrapped, between words or within one. The first
-line isn't one, and nor is a line after a `\n`. The indent is made of blanks with no style, and has no
-effect on text that's centered or right-aligned. It only moves lines, so the font and the wrapping
-are the same as without it. **A line that has no room for the whole indent moves only as far as it
-can,** and one that fills the width doesn't move.
+line isn't one, and nor is a line after a `\n`. The indent is made of blanks with no style, and has
+no effect on text that's centered or right-aligned. It only moves lines, so the font and the
+wrapping are the same as without it. **A line that has no room for the whole indent moves only as
+far as it can,** and one that fills the width doesn't move.
 
 | In the `Banner` | Meaning |
 |-|-|
