@@ -155,7 +155,12 @@ out of it, unless the `width` or the `height` refuses the board.
 | `columns` | Each column's `start`, which is its first cell, and its `width`, so that you can add headings. |
 
 ## What's proved
-These hold for every call that returns. That calls don't panic or run out of memory is only tested.
+These hold for every call that returns. That calls don't panic is only tested, and a huge margin, gap
+or font can run out of memory. Here, *ink* means strokes and protected blanks, and a *paragraph* is
+the text between line breaks.
+
+The proofs rely on a few jobs that are only tested, such as what each rule makes of two strokes, and
+reading a FIGlet file. The next section lists them.
 
 **From your rows to a font**
 - `Font.add` draws a letter just as your rows say, so no stroke or protected blank is lost or moved,
@@ -168,27 +173,30 @@ These hold for every call that returns. That calls don't panic or run out of mem
 **From your spans to the banner's `rows`**
 - No row has more cells than the width, and there are no more rows than the height.
 - Every letter but a space or a line break is drawn, in order, in its span's font.
-- Each cell shows one letter's stroke or protected blank, in that letter's style, or two strokes that
-  both letters' fonts merge alike, or nothing. A merged cell has the style of the letter whose stroke
-  shows, or else the later one's. No ink is hidden, cut off or added, and no cell has U+2800.
+- Two letters' ink shares a cell only where two strokes meet, and both fonts merge them into the same
+  character. That cell has the style of the letter whose stroke shows, or of the later one if both or
+  neither do.
+- All other ink is shown as it was drawn, in its letter's style. None is added, and no cell has
+  U+2800.
 - No letter is merged away. Each one that has strokes keeps a cell in its own style, which would
   show something else without it.
-- Each letter starts and ends to the right of the one before it, and slides as far left as these
-  rules allow, through no other letter's ink. Different fonts share the baseline, and lines are
-  aligned as you asked.
+- Each letter starts and ends to the right of the one before it. It slides as far left as these rules
+  allow, but never through another letter's ink, or over a space.
+- Different fonts share the baseline, and lines are aligned as you asked.
 - A letter that the font lacks gets a substitute that has a visible stroke, and shares no column with
-  its neighbors. `missing` has just those letters, once for each font's name.
-- Each line takes as many whole words as fit, and the only spaces that are dropped are those after a
-  line's last word, and those of a paragraph that has nothing else and doesn't fit. That becomes one
-  empty line, as high as the font of its first space. Only `:anywhere` splits a word, and `:nowhere`
-  changes no paragraph. Wrapping always ends.
+  its neighbors. `missing` has just those letters, once for each font's name. White space that the
+  font lacks, such as a tab, is drawn as its space instead, and isn't reported.
+- Each line takes as many whole words as fit. Only `:anywhere` splits a word, and `:nowhere` changes
+  no paragraph. Wrapping always ends.
+- Spaces are dropped only after a line's last word, or from a paragraph of only spaces that doesn't
+  fit. Unless wrapping is off, that paragraph becomes one empty line, as high as the font of its
+  first space, so it never makes a font too wide.
 - You get the first font that fits. One is passed over only if a part of the text that can't be split
-  is too wide for a line of its own, or if the lines, filled in that way, are too tall. If none fits,
-  the reason is true of the last. Unless wrapping is off, a paragraph of only spaces never makes a
-  font too wide.
-- A left-aligned continued line moves right by the indent, or by the room that it leaves if that's
-  less. No other line moves, so the first line never does, nor one after a `\n`. The text wraps as
-  it would with no indent, and you get the same font.
+  is too wide for a line of its own, or if the wrapped lines are too tall. No other line breaks are
+  tried, though with mixed fonts they might save rows. If no font fits, you get the last one's reason.
+- A left-aligned continued line moves right by the indent, but stops at the width, so a full line
+  doesn't move. No other line moves, so the first line never does, nor one after a `\n`. The text
+  wraps as it would with no indent, and you get the same font.
 
 **From your entries to a board's `rows` and `columns`**
 - No row has more cells than the width, there are no more rows than the height, and no cell has
@@ -198,22 +206,27 @@ These hold for every call that returns. That calls don't panic or run out of mem
 - Each field's letters are drawn, slid, wrapped, aligned and indented just as in a banner of its
   column's width, and none of its ink is hidden or cut off. `missing` has just the board's missing
   letters, once for each font's name.
-- An entry's first lines share a baseline, and are as high and as deep as their fonts, and so are
-  its later ones. The gap between entries lies only between those that have rows.
-- A column starts as wide as its widest line or its least width. The columns lose just enough cells
-  to fit, widest and then rightmost first, and are aligned as one block. One is spared only if it's at
-  its least width, or if a part of a field that can't be split would then be too wide for a line of
-  its own. That a column's fields still fit in it is checked on every call.
+- The first lines of an entry's fields share a baseline, and are as high and as deep as their fonts.
+  The same goes for their second lines, and so on. The gap between entries lies only between those
+  that have rows.
+- A column starts as wide as its widest line, or its least width if that's more. The columns lose
+  just enough cells to fit, widest and then rightmost first, and are aligned as one block.
+- A column refuses to narrow only at its least width, or where a part of a field that can't be split
+  would no longer fit. That it never narrows too far for its fields is checked on every call.
 - You get the first font that fits. One is passed over only if the columns are too wide at their
-  narrowest, or the rows and gaps are too tall. If none fits, the reason is true of the last. The
-  first entry with too many fields is refused before anything else.
+  narrowest, or the rows and gaps are too tall at the widths that the columns get. No other widths
+  are tried, though they might save rows. If no font fits, you get the last one's reason.
+- If an entry has too many fields, the board is refused before anything else, and you're told the
+  first such entry.
 
 The code is proved to agree with plain definitions of a line (src/plan.stet), of wrapping
 (src/wrap_spec.stet), of the rows (src/banner_spec.stet), and of a board's columns and rows
 (src/column_spec.stet and src/board_spec.stet). `stet prove --list-claims` lists the claims.
 
 ## What's only tested
-The proofs take the first four of these as they find them.
+The proofs rely on the first five of these, so a mistake in one could still give a wrong banner.
+- Reading FIGlet fonts, including which of their letters are left out. That was tried on handwritten
+  and generated files, and not on published fonts.
 - Which pairs each rule covers, and what it makes of them.
 - Splitting a text into letters, and which of those are spaces, no-break spaces and line breaks.
 - Which drawing is a font's substitute, and the shapes of the space and the substitute that a font
@@ -226,8 +239,6 @@ The proofs take the first four of these as they find them.
   that an entry has rows just if it has text.
 - That indents change neither a board's font and columns, nor whether and why it fails.
 - That time grows in step with the text.
-- Reading FIGlet fonts, including which of their letters are left out. That was tried on handwritten
-  and generated files, and not on published fonts.
 
 tests/model.tests also compares whole banners with a slow model, on generated fonts and texts. It
 covers every rule, wrap and alignment, indents, up to four preferred fonts, letters beyond ASCII,
