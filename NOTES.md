@@ -1,13 +1,7 @@
 # Notes
 
 ## Open questions
-- What should a continued line do if it has no room for the whole indent? The ticket that added
-  indents moves every continued line by the whole indent, and wraps none differently. For
-  "aaaa bbbb" at width 5 with an indent of 2, that makes a row of 6 cells, against rule 3, or rule
-  10 in a column. Those rules win, so such a line moves only as far as it can: here one cell, and
-  none if it's full. A full line then still looks like a new one. That happens on a board whenever a
-  column narrows to its longest word, and that word starts a continued line. The other way is to
-  wrap continued lines earlier and widen columns, which would mean giving up rule 13.
+None.
 
 ## Rules that must always hold
 1. Two visible strokes share a cell only when a merging rule permits it.
@@ -25,6 +19,7 @@
     field. Those of different fields never slide together or merge, even with no gap.
 12. An indent never moves a line that I began myself.
 13. An indent never changes the font that I get, or where my text wraps.
+14. A continued line moves only as far as it has room, so a full one doesn't move.
 
 ## Other rules that a user would notice
 - If no font fits, rendering fails, since a clipped banner could show the wrong word or number.
