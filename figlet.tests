@@ -276,3 +276,8 @@ test "the seven letters after ~ are Ä, Ö, Ü, ä, ö, ü and ß, in that order
   file = "flf2a$ 1 1 8 0 0\n$@\n{"@\n".repeat(94)}1@\n2@\n3@\n4@\n5@\n6@\n7@\n"
   expect drawn(file, "ÄÖÜäöüß") == "1234567"
 }
+
+test "a date at the end of a header isn't the font's layout" {
+  expect drawn("flf2a$ 1 1 8 0 0 March 1995\n$@\n|!|@\n", "!!") == "|!||!|"
+  expect drawn("flf2a$ 1 1 8 0 0 0 129 March 1995\n$@\n|!|@\n", "!!") == "|!|!|"
+}
