@@ -281,3 +281,30 @@ test "a date at the end of a header isn't the font's layout" {
   expect drawn("flf2a$ 1 1 8 0 0 March 1995\n$@\n|!|@\n", "!!") == "|!||!|"
   expect drawn("flf2a$ 1 1 8 0 0 0 129 March 1995\n$@\n|!|@\n", "!!") == "|!|!|"
 }
+
+table HeaderWord | text: Str                 | is_number: Bool {
+  zero           | "0"                       | true
+  equal_rule     | "129"                     | true
+  year           | "1995"                    | true
+  negative       | "-1"                      | true
+  huge           | "99999999999999999999999" | true
+  month          | "March"                   | false
+  day            | "3rd"                     | false
+  version        | "2.1"                     | false
+  dash           | "-"                       | false
+}
+
+test "a header's numbers end at its first other word, whatever follows" (words: List<HeaderWord>) {
+  count = words.find_where(word => not word.is_number) else words.size
+  start = "flf2a$ 1 1 8 {each(-1, 0, 1)} 0"
+  [whole, numbers] = [words[..], words[..count]].map(kept => {
+    outcome("{start}{kept.map(word => " {word.text}").join("")}\n$@\n|!|@\n|_ @\n _|@\n")
+  }) else panic("there are two files")
+
+  expect whole == numbers
+}
+
+test "any number may come before a header's full layout" {
+  direction = each(HeaderWord.all.filter(word => word.is_number))
+  expect rules_for("0 1 {direction.text} 129") == [:equal]
+}
