@@ -73,6 +73,8 @@ None.
 - A FIGlet font is read as if a letter weren't in the file, if the letter has a character that can't
   be a stroke, or a code that isn't a character's, however large. So an earlier drawing of it stays.
   A bad header, or a code that isn't a number, refuses the whole font.
+- After a FIGlet header's first five numbers, the first word that isn't a number ends them, and the
+  rest of the line is ignored. A decimal integer is a number, however large.
 - A FIGlet file that's cut off within a letter is refused, unless its last row happens to stop at a
   stroke that's also its end mark. One that ends between letters is read, and the rest count as
   missing.

@@ -105,10 +105,14 @@ fn decode(file: [u8]) -> Text {
 fn read_header(line: Str) -> Header? {
   rest = try line.strip_prefix("flf2a")
   (hardblank, size) = try rest.bytes.decode_char(0)
-  numbers = rest[size..].words().map(word => word.to_int())
+  words = rest[size..].words().list()
+  numbers = words.map(word => word.to_int())
   [some(height), some(baseline), _, some(old_layout), some(comment_lines), ..] =
     numbers else return none
-  layout = if numbers.get(6) is some(some(full_layout)) {
+
+  // The print direction comes next. A word in its place ends the numbers, so the year in a date
+  // isn't taken for the full layout.
+  layout = if numbers.get(6) is some(some(full_layout)) and is_number(words[5]) {
     full_layout
   } else {
     from_old_layout(old_layout)
@@ -123,6 +127,12 @@ fn read_header(line: Str) -> Header? {
     comment_lines: try Size.of(comment_lines),
     layout: try Size.of(layout),
   }
+}
+
+// A number that's too large for an Int is still a number.
+fn is_number(word: Str) -> Bool {
+  _ = word.parse_int() catch reason { return reason is :too_large }
+  true
 }
 
 fn from_old_layout(layout: Int) -> Int {
