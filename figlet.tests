@@ -308,3 +308,21 @@ test "any number may come before a header's full layout" {
   direction = each(HeaderWord.all.filter(word => word.is_number))
   expect rules_for("0 1 {direction.text} 129") == [:equal]
 }
+
+test "a comment or a letter in Latin-1 doesn't spoil the letters in UTF-8" {
+  file = concat([
+    each("", "\u{feff}"),
+    "flf2a$ 1 1 8 0 1\n",
+    [0xa9],
+    " me\n$@\n⣿⣤@\n",
+    [0xb0, 0xb1],
+    "@\n",
+  ])
+
+  expect drawn_and_missing(file, `!"`) == ("⣿⣤°±", [])
+}
+
+test "a letter in Latin-1 that's never used doesn't hide a font's block letters" {
+  file = concat([one_row_sample("72\n█▄█@\n73\n█@\n160\n"), [0xa0], "@\n"])
+  expect drawn_and_missing(file, "HI") == ("█▄██", [])
+}
