@@ -231,7 +231,7 @@ test "a letter that's drawn with only the blank Braille pattern is missing" {
 }
 
 // Returns a banner of a font's first letters, each in its own style, or else why it was refused.
-fn outcome(file: Str) -> Text {
+fn outcome(file: [u8]) -> Text {
   font = parse("sample", file) catch e { return "{e}" }
   letters = ["!", `"`, " ", "#", "x", "!"]
   spans = List.filled_by(letters.size, at => Span { text: letters[at], style: at })
@@ -325,4 +325,37 @@ test "a comment or a letter in Latin-1 doesn't spoil the letters in UTF-8" {
 test "a letter in Latin-1 that's never used doesn't hide a font's block letters" {
   file = concat([one_row_sample("72\n█▄█@\n73\n█@\n160\n"), [0xa0], "@\n"])
   expect drawn_and_missing(file, "HI") == ("█▄██", [])
+}
+
+// Returns a line in Latin-1, or in UTF-8 if it has a character that Latin-1 lacks.
+fn in_latin1(line: Str) -> List<u8> {
+  bytes = line.char_list().filter_map(char => u8.of(Int(char)))
+  if bytes.size == line.char_count() { bytes } else { copy line.bytes }
+}
+
+test "a font is the same whichever of its lines are in Latin-1" (seed: u64) {
+  var rng = random.new(seed)
+  height = 1 + rng.below(2)
+  hardblank = ["$", "§"][rng.below(2)]
+  var lines: List<Text> = ["flf2a{hardblank} {height} 1 8 0 1", "© me"]
+
+  // No line of these is valid UTF-8 when it's in Latin-1, unless it's all ASCII.
+  dots = [" ", "|", "§", "°", "ÿ", "⣿"]
+  for _ in 0..4 * height {
+    row = List.filled_by(rng.below(4), _ => dots[rng.below(dots.size)]).join("")
+    lines.push(row + ["@", "¶"][rng.below(2)])
+  }
+
+  line_break = each("\n", "\r\n")
+  var mixed = copy each("", "\u{feff}").bytes
+  for line in lines {
+    if rng.below(2) == 0 { mixed.append(in_latin1(line)) } else { mixed.extend(line) }
+    mixed.extend(line_break)
+  }
+
+  expect outcome(mixed) == outcome(lines.join("\n") + "\n")
+}
+
+test "a Latin-1 line that's also valid UTF-8 is read as UTF-8" {
+  expect drawn(concat(["flf2a$ 1 1 8 0 0\n$@\n", in_latin1("Ã©@\n°@\n")]), `!"`) == "é°"
 }
