@@ -20,6 +20,7 @@ None.
 12. An indent never moves a line that I began myself.
 13. An indent never changes the font that I get, or where my text wraps.
 14. A continued line moves only as far as it has room, so a full one doesn't move.
+15. How one line of a font file is encoded never changes how another is read.
 
 ## Other rules that a user would notice
 - If no font fits, rendering fails, since a clipped banner could show the wrong word or number.

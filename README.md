@@ -53,6 +53,9 @@ To read a FIGlet font, import `local/lettering/figlet` and call `figlet.parse(na
 letter that can't be drawn, such as one with a tab or a wide character, is left out. Only read fonts
 that you trust, since a small file can be made to take a lot of memory.
 
+Each line of the file is read by itself, as UTF-8 if it's valid and otherwise as Latin-1. So a
+Latin-1 line that happens to be valid UTF-8 is read as UTF-8, and its `Ã©` becomes `é`.
+
 With no rules, letters slide until they touch. They overlap by one more column if every pair of
 strokes that would meet has a rule, unless that would leave nothing to be seen of a narrow letter.
 The first rule that covers a pair decides.

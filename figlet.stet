@@ -43,11 +43,10 @@ const rule_bits = 63
 // The letters that come first in every font, with no code before them.
 const untagged_codes = List.filled_by(95, at => Int(32 + at)) + [196, 214, 220, 228, 246, 252, 223]
 
-// Reads a font file, in UTF-8 or else in Latin-1. A letter is left out if it's blank, if it has a
-// character that can't be a stroke, or if its code isn't a character's.
+// Reads a font file, each line of it in UTF-8 or else in Latin-1. A letter is left out if it's
+// blank, if it has a character that can't be a stroke, or if its code isn't a character's.
 pub fn parse(name: Str, file: [u8]) -> Font fails BadFont {
-  decoded = decode(file)
-  text = decoded.trim_prefix("\u{feff}")
+  text = decode(file)
   header = read_header(text.lines().first() else "")
     else fail BadFont { line: 1, problem: :bad_header }
   lines = header.trim_end(text).lines()
@@ -95,10 +94,14 @@ fn ends_with_mark(lines: [Str], header: Header) -> Bool {
   end_mark(lines[lines.size - 1], header) == end_mark(lines[example], header)
 }
 
+// Each line is decoded by itself, so that a stray byte can spoil no other. A byte order mark is
+// dropped first, since it isn't part of the first line.
 fn decode(file: [u8]) -> Text {
-  if file.utf8() is some(text) { return text }
   var text = ""
-  for byte in file { text.push_char(Char(byte)) }
+  for line in (file.strip_prefix("\u{feff}") else file).split_inclusive('\n') {
+    if line.utf8() is some(valid) { text.add(valid) } else { text.add(Text.from_latin1(line)) }
+  }
+
   text
 }
 
