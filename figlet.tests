@@ -359,3 +359,17 @@ test "a font is the same whichever of its lines are in Latin-1" (seed: u64) {
 test "a Latin-1 line that's also valid UTF-8 is read as UTF-8" {
   expect drawn(concat(["flf2a$ 1 1 8 0 0\n$@\n", in_latin1("Ã©@\n°@\n")]), `!"`) == "é°"
 }
+
+test "a whole font may end with DOS's end-of-file byte, or with NULs" {
+  ending = each("\n\u{1a}", "\n\u{1a}\r\n", "\n\u{0}\u{0}\u{0}", "\u{1a}")
+  expect drawn_and_missing(one_row_sample("").trim_end() + ending, "OK") == ("OK", [])
+}
+
+test "other text after the last letter is refused, even after the end-of-file byte" {
+  expect refusal(one_row_sample("{each("", "\u{1a}", "\u{0}\n")}Drawn by me, 1994\n"))
+    == "line 104: a character's code was expected"
+}
+
+test "the end-of-file byte doesn't stand in for a row that's cut off" {
+  expect refusal("flf2a$ 2 2 8 0 0\n$@\n$@@\n|   @\n\u{1a}\n") == "line 4: the font ends too soon"
+}
