@@ -373,3 +373,27 @@ test "other text after the last letter is refused, even after the end-of-file by
 test "the end-of-file byte doesn't stand in for a row that's cut off" {
   expect refusal("flf2a$ 2 2 8 0 0\n$@\n$@@\n|   @\n\u{1a}\n") == "line 4: the font ends too soon"
 }
+
+table Filler  | text: Str  | as_white_space: Str {
+  end_of_file | "\u{1a}"   | " "
+  nul         | "\u{0}"    | " "
+  line_feed   | "\n"       | "\n"
+  line_end    | "\r\n"     | "\r\n"
+  tab         | "\t"       | "\t"
+  no_dots     | "\u{2800}" | "\u{2800}"
+}
+
+test "wherever a file stops, bytes 1A and 00 after that count as white space" (
+  ending: List<Filler>,
+) {
+  whole = each("flf2a$ 1 1 8 0 1\nme\n$@\n|_|@\n", "flf2a$ 2 2 8 0 0\n$@\n$@@\n|  @\n|_|@@\n")
+  for size in 0..=whole.size {
+    expect outcome(whole[..size] + ending.map(filler => filler.text).join(""))
+      == outcome(whole[..size] + ending.map(filler => filler.as_white_space).join(""))
+  }
+}
+
+test "before the end of a file, bytes 1A and 00 aren't white space" {
+  mark = each("\u{1a}", "\u{0}")
+  expect drawn("flf2a$ 1 1 8 0 0\n${mark}\n|@{mark}\nok@\n", "!") == "|@"
+}
