@@ -76,6 +76,8 @@ None.
   A bad header, or a code that isn't a number, refuses the whole font.
 - After a FIGlet header's first five numbers, the first word that isn't a number ends them, and the
   rest of the line is ignored. A decimal integer is a number, however large.
+- At the end of a FIGlet file, the bytes 1A and 00 count as white space, in any mix with it. So they
+  can't be the last row's end mark. Other text after the last letter is refused, even after a 1A.
 - A FIGlet file that's cut off within a letter is refused, unless its last row happens to stop at a
   stroke that's also its end mark. One that ends between letters is read, and the rest count as
   missing.

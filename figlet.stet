@@ -46,7 +46,7 @@ const untagged_codes = List.filled_by(95, at => Int(32 + at)) + [196, 214, 220, 
 // Reads a font file, each line of it in UTF-8 or else in Latin-1. A letter is left out if it's
 // blank, if it has a character that can't be a stroke, or if its code isn't a character's.
 pub fn parse(name: Str, file: [u8]) -> Font fails BadFont {
-  text = decode(file)
+  text = with_blank_padding(decode(file))
   header = read_header(text.lines().first() else "")
     else fail BadFont { line: 1, problem: :bad_header }
   lines = header.trim_end(text).lines()
@@ -103,6 +103,16 @@ fn decode(file: [u8]) -> Text {
   }
 
   text
+}
+
+// Old files may end with DOS's end-of-file byte, or be padded with NULs. Those become spaces where
+// only blanks follow them.
+fn with_blank_padding(text: Str) -> Text {
+  (body, ending) = unicode.split_suffix_where(text, char => {
+    char is '\u{1a}' | '\u{0}' | ' ' | '\t' | '\n' | '\u{c}' | '\r' or char == braille_blank
+  })
+
+  body + ending.replace("\u{1a}", " ").replace("\u{0}", " ")
 }
 
 fn read_header(line: Str) -> Header? {
