@@ -1,5 +1,8 @@
 // Tries characters that can't be seen, as a caller would.
-import lettering { Banner, BoardLayout, Column, Entry, Font, Layout, Span, render, render_board }
+import lettering {
+  Banner, BoardLayout, Column, Entry, Font, Layout, Span, Wrap, render, render_board,
+}
+import random
 
 fn one_row() -> Font {
   var font = Font.new("one row", 1)
@@ -30,4 +33,59 @@ test "an entry of only an invisible character takes no rows" {
   entries: List<Entry<()>> = ["OK", "\u{feff}", "1"].map(text => [[Span { text, style: () }]])
   board = render_board(entries, [Column {}], [one_row()], BoardLayout { width: 80 })
   expect board.banner.text() == "OK\n1" and board.banner.missing.is_empty()
+}
+
+const invisible: List<Text> = ["\u{200b}", "\u{200e}", "\u{200f}", "\u{2060}", "\u{feff}"]
+
+// Most of these are letters of several characters, which an invisible one could cut in two.
+const pieces: List<Text> = ["O", " ", " ", "\n", "\r\n", "e\u{301}", "👩‍👧", "🇳🇿", "1\u{fe0f}", "x"]
+
+// Returns a font that has even the invisible characters, and then a smaller one that doesn't.
+fn two_fonts() -> List<Font> {
+  var large = Font.new("large", 2, rules: [:equal])
+  for letter in invisible + ["O", "e", "é", "👩‍👧", "🇳🇿"] {
+    large.add(letter, ["|{letter.size}|", "|_|"])
+  }
+
+  [large, one_row()]
+}
+
+fn sprinkled(edit rng: random.Rng, text: Str) -> Text {
+  (text.char_list().map(char => "{char}") + [""])
+    .map(char => List.filled_by(rng.below(3), _ => invisible[rng.below(5)]).join("") + char)
+    .join("")
+}
+
+// Returns the banner of four spans and a board of them, or else why there's none.
+fn outcomes(texts: [Text], width: Size, wrap: Wrap) -> (Text, Text) {
+  fonts = two_fonts()
+  spans = List.filled_by(4, at => Span { text: texts[at], style: at })
+  entries: List<Entry<Int>> = [[spans[..2], spans[2..3]], [spans[3..]]]
+  columns = [Column { wrap }, Column { wrap, align: :right }]
+  banner = "{render(spans, fonts, Layout { width, wrap, indent: 1 })}" catch reason { "{reason}" }
+  board = "{render_board(entries, columns, fonts, BoardLayout { width, entry_gap: 1 })}" catch reason {
+    "{reason}"
+  }
+
+  (banner, board)
+}
+
+test "invisible characters change no banner or board, wherever they are" (seed: u64, wrap: Wrap) {
+  var rng = random.new(seed)
+  texts = List.filled_by(4, _ => {
+    List.filled_by(rng.below(5), _ => pieces[rng.below(pieces.size)]).join("")
+  })
+
+  width = rng.below(20)
+  expect outcomes(texts.map(text => sprinkled(edit rng, text)), width, wrap)
+    == outcomes(texts, width, wrap)
+}
+
+test "every other character is a letter" {
+  font = one_row()
+  (first, end) = each((0, 0x3100), (0xfe00, 0x10000), (0xe0000, 0xe0200))
+  for code in first..end {
+    text = "{try Char.of(u32(code))}"
+    expect banner_of(text, font).rows.is_empty() == invisible.has(text)
+  }
 }
