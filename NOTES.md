@@ -21,6 +21,8 @@ None.
 13. An indent never changes the font that I get, or where my text wraps.
 14. A continued line moves only as far as it has room, so a full one doesn't move.
 15. How one line of a font file is encoded never changes how another is read.
+16. U+200B, U+200E, U+200F, U+2060 and U+FEFF aren't letters, and never change my banner or my
+    board.
 
 ## Other rules that a user would notice
 - If no font fits, rendering fails, since a clipped banner could show the wrong word or number.

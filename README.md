@@ -99,6 +99,10 @@ far as it can,** and one that fills the width doesn't move.
 | `choice` | Which of the preferred fonts was used, from 0. |
 | `missing` | Each letter that a font lacked. It's drawn as the font's U+FFFD, or else its `?`, or else a column of `?`. |
 
+The invisible characters U+200B, U+200E, U+200F, U+2060 and U+FEFF aren't letters. A banner or a
+board is just what it would be without them, even if the font has drawings for them. So a line
+doesn't wrap at a zero-width space.
+
 ### Boards
 `render_board(entries, columns, fonts, layout)` sets out entries from top to bottom. An `Entry` is a
 list of fields, one for each column, and a `Field` is a list of spans.
@@ -231,7 +235,8 @@ The proofs rely on the first five of these, so a mistake in one could still give
 - Reading FIGlet fonts, including which of their letters are left out. That was tried on handwritten
   and generated files, and not on published fonts.
 - Which pairs each rule covers, and what it makes of them.
-- Splitting a text into letters, and which of those are spaces, no-break spaces and line breaks.
+- Dropping a text's invisible characters, splitting it into letters, and which of those are spaces,
+  no-break spaces and line breaks.
 - Which drawing is a font's substitute, and the shapes of the space and the substitute that a font
   starts with.
 - Which characters can be strokes. That each stroke is one of them, so one column wide and safe to
@@ -248,5 +253,6 @@ covers every rule, wrap and alignment, indents, up to four preferred fonts, lett
 lines of spaces, and fonts that draw their own space or substitute, or use U+2800.
 tests/board_model.tests does the same for boards, with columns that narrow one cell at a time.
 tests/indent.tests compares boards with and without their indents. tests/narrow.tests looks for lost
-letters in finished banners. test/importer.sh checks that a program which imports the package can
-prove claims of its own from these.
+letters in finished banners. tests/invisible.tests compares banners and boards with and without
+invisible characters. test/importer.sh checks that a program which imports the package can prove
+claims of its own from these.

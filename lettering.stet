@@ -12,7 +12,9 @@ import ./src/banner
 import ./src/board { Block }
 import ./src/column
 import ./src/font
-import ./src/letter { Letter, letters_of, lists_missing, missing_among, split_into_letters }
+import ./src/letter {
+  Letter, letters_of, lists_missing, missing_among, split_into_letters, without_invisible,
+}
 import ./src/line { Line, plans_in }
 import ./src/plan { Plan, are_all_seen, columns_of }
 import ./src/rules
@@ -157,8 +159,8 @@ fn render_choice<Style: Owned + Copy>(
 // Returns the letters of all the spans, each in its span's font for this choice.
 fn letters_for<Style: Owned>(spans: [Span<Style>], fonts: [Font], choice: Size) -> List<Letter> {
   claim every at, span in spans {
-    result.filter(letter => letter.span == at).map(letter => letter.text)
-      == split_into_letters(span.text)
+    result.filter(letter => letter.span == at).map(letter => letter.text[..])
+      == split_into_letters(without_invisible(span.text))
   }
 
   claim every at in 1..result.size { result[at - 1].span <= result[at].span }
@@ -173,8 +175,8 @@ fn letters_for<Style: Owned>(spans: [Span<Style>], fonts: [Font], choice: Size) 
   for at, span in spans {
     invariant every letter in letters { letter.span < at }
     invariant every done in 0..at {
-      letters.filter(letter => letter.span == done).map(letter => letter.text)
-        == split_into_letters(spans[done].text)
+      letters.filter(letter => letter.span == done).map(letter => letter.text[..])
+        == split_into_letters(without_invisible(spans[done].text))
     }
 
     preferred = span.preferred(fonts)

@@ -8,17 +8,31 @@ import ./rules { Stroke }
 pub type Kind = ordinary | missing | space | line_break
 
 // One letter of the text. `span` is the position of the span that it came from.
-pub data Letter { text: Str, kind: Kind, glyph: read Glyph, font: read Font, span: Size }
+pub data Letter { text: Text, kind: Kind, glyph: read Glyph, font: read Font, span: Size }
 
 // A letter that was drawn with a substitute, and the name of the font that lacks it. The letter is
 // in normal form C, so both spellings of an accented letter make one entry.
 pub data Missing { letter: Text, font: Text }
 
 pub fn letters_of(text: Str, font: Font, span: Size) -> List<Letter> {
-  claim result.map(letter => letter.text) == split_into_letters(text)
+  claim result.map(letter => letter.text[..]) == split_into_letters(without_invisible(text))
   claim every letter in result { letter.is_drawn_in(font) and letter.span == span }
 
-  split_into_letters(text).map(grapheme => Letter.new(grapheme, font, span))
+  // The invisible characters go first, since one could otherwise cut a letter in two.
+  visible = without_invisible(text)
+  split_into_letters(visible).map(grapheme => Letter.new(grapheme, font, span))
+}
+
+// Drops zero-width spaces, the two direction marks, word joiners and byte order marks.
+pub fn without_invisible(text: Str) -> Text {
+  var visible = ""
+  for char in text.chars {
+    if char is not '\u{200b}' | '\u{200e}' | '\u{200f}' | '\u{2060}' | '\u{feff}' {
+      visible.push_char(char)
+    }
+  }
+
+  visible
 }
 
 // Returns the text's letters as a person sees them, so an accent or a joined emoji isn't split.
