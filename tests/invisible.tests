@@ -89,3 +89,17 @@ test "every other character is a letter" {
     expect banner_of(text, font).rows.is_empty() == invisible.has(text)
   }
 }
+
+test "a letter with a variation selector is drawn as it is without one" {
+  expect drawn_and_missing(each("1\u{fe0f}", "1\u{fe0e}")) == ("1", [])
+}
+
+test "a letter that the font lacks either way is reported with its variation selector" {
+  expect drawn_and_missing("2\u{fe0f}") == ("?", ["2\u{fe0f}"])
+}
+
+test "a font's own drawing of a letter with a variation selector comes first" {
+  var font = one_row()
+  font.add("1\u{fe0f}", ["#"])
+  expect drawn_and_missing("11\u{fe0f}", font) == ("1#", [])
+}
