@@ -103,3 +103,54 @@ test "a font's own drawing of a letter with a variation selector comes first" {
   font.add("1\u{fe0f}", ["#"])
   expect drawn_and_missing("11\u{fe0f}", font) == ("1#", [])
 }
+
+// A font has a letter by the name `composed`, and reports it by that too.
+table Base   | text: Str  | composed: Str {
+  digit      | "1"        | "1"
+  question   | "?"        | "?"
+  accented   | "\u{e9}"   | "\u{e9}"
+  decomposed | "e\u{301}" | "\u{e9}"
+  joined     | "👩‍👧"       | "👩‍👧"
+}
+
+table Suffix     | text: Str  | is_selector: Bool {
+  text_style     | "\u{fe0e}" | true
+  emoji_style    | "\u{fe0f}" | true
+  other_selector | "\u{fe0d}" | false
+  keycap         | "\u{20e3}" | false
+  joiner         | "\u{200d}" | false
+}
+
+test "a letter has its own drawing, or else the one without its last U+FE0E or U+FE0F" {
+  (base, first, second) = (each(Base.all), each(Suffix.all), each(Suffix.all))
+  endings: List<Text> = ["", first.text, first.text + second.text]
+  is_drawn = [each(false, true), each(false, true), each(false, true)]
+  var font = Font.new("some", 1)
+  font.add("\u{fffd}", ["#"])
+  for at, ending in endings {
+    if is_drawn[at] { font.add(base.composed + ending, ["{at}"]) }
+  }
+
+  for (at, last) in [(1, first), (2, second)] {
+    letter = base.text + endings[at]
+    expected: (Text, List<Text>) = if is_drawn[at] {
+      ("{at}", [])
+    } else if last.is_selector and is_drawn[at - 1] {
+      ("{at - 1}", [])
+    } else {
+      ("#", [base.composed + endings[at]])
+    }
+
+    expect drawn_and_missing(letter, font) == expected and font.has(letter) == expected.1.is_empty()
+  }
+}
+
+test "a variation selector with no letter before it is missing" {
+  expect drawn_and_missing("\u{fe0f}O") == ("?O", ["\u{fe0f}"])
+}
+
+test "a space with a variation selector is drawn as a space, but a line doesn't wrap there" {
+  text = "O{each(" ", "\u{a0}")}\u{fe0f}K"
+  expect drawn_and_missing(text) == ("O K", [])
+  expect banner_of(text, width: 2) fails :too_wide
+}
