@@ -63,6 +63,9 @@ None.
 - A letter is what a person sees as one character, and both spellings of an accented letter match.
   So do the others that Unicode counts as one, such as K and the Kelvin sign. Case matters. A letter
   doesn't continue into the next span.
+- Only one variation selector is left out of a letter, so one with two is missing from a font that
+  has it with none. A missing letter is reported with its selector. A space with a selector is drawn
+  as a space, but is a part of a word, as a no-break space is.
 - A missing letter doesn't make the next font be tried. It's reported once for each font's name, in
   Unicode's composed form (NFC).
 - Only a space and U+2800 are plain blanks, however blank another character looks.

@@ -101,7 +101,10 @@ far as it can,** and one that fills the width doesn't move.
 
 The invisible characters U+200B, U+200E, U+200F, U+2060 and U+FEFF aren't letters. A banner or a
 board is just what it would be without them, even if the font has drawings for them. So a line
-doesn't wrap at a zero-width space.
+doesn't wrap at a zero-width space. If a font lacks a letter that ends with the variation selector
+U+FE0E or U+FE0F, but draws it without that last character, that drawing is used and nothing is
+reported. Only these seven characters are treated so. Another invisible one, such as a soft hyphen,
+is a letter or a part of one, which a font may lack.
 
 ### Boards
 `render_board(entries, columns, fonts, layout)` sets out entries from top to bottom. An `Entry` is a

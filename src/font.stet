@@ -180,9 +180,31 @@ fn Font.choose_substitute(self) -> Glyph {
 // Says whether the font can draw this letter without a substitute.
 pub fn Font.has(self, letter: Str) -> Bool { glyph_for(self, letter) is not none }
 
-// Returns the font's own glyph for a letter. Any white space that it lacks, such as a tab, is
-// drawn as its space.
+// Returns the font's own glyph for a letter. If it lacks one that ends with the variation selector
+// for text or for emoji, that last character is left out.
 pub fn glyph_for(font: Font, letter: Str) -> read Glyph? {
+  from font
+
+  // A letter's own drawing always comes first, and no other ending is ever left out.
+  claim if look_up(font, letter) is some(own) { identical(result, some(own)) }
+  claim if look_up(font, letter) is none {
+    if letter.ends_with("\u{fe0e}") or letter.ends_with("\u{fe0f}") {
+      identical(result, look_up(font, letter[..letter.size - 3]))
+    } else {
+      result is none
+    }
+  }
+
+  claim if is_white_space(letter) { result is not none }
+
+  if look_up(font, letter) is some(glyph) { return glyph }
+  bare = try (letter.strip_suffix("\u{fe0e}") else letter.strip_suffix("\u{fe0f}"))
+  look_up(font, bare)
+}
+
+// Finds a letter in any of its spellings. Any white space that the font lacks, such as a tab, is
+// drawn as its space.
+fn look_up(font: Font, letter: Str) -> read Glyph? {
   from font
   claim if unicode.nfc(letter) returns key {
     identical(
