@@ -1,0 +1,67 @@
+// Tries fonts whose spaces slant, as a caller would. In the expected rows, a dot is a space.
+import lettering {
+  Banner, BoardLayout, Column, Entry, Font, Layout, Missing, Span, render, render_board,
+}
+
+fn slant(space: [Str] = ["  $", " $ ", "$  "]) -> Font {
+  var font = Font.new("slant", 3)
+  font.add("l", ["  /", " / ", "/  "])
+  font.add(" ", space)
+  font
+}
+
+fn banner_of(text: Str, width: Size = 80, font: Font = slant()) -> Banner<Int> {
+  render([Span { text, style: 7 }], [font], Layout { width })
+}
+
+fn rows(banner: Banner<Int>) -> List<Text> {
+  banner.text().replace(" ", ".").split('\n').map(row => Text(row))
+}
+
+test "a slanted space slides, and so does the letter after it" {
+  banner = banner_of("ll ll", each(80, 7))
+  expect rows(banner) == ["..//.//", ".//.//", "//.//"]
+  expect [banner.rows[0][4], banner.rows[1][3], banner.rows[2][2]].all(cell => cell.style == 7)
+}
+
+expect rows(banner_of("ll ll", 6)) == ["..//", ".//", "//", "..//", ".//", "//"]
+expect rows(banner_of("l  l")) == ["../../", "./../", "/../"]
+expect rows(banner_of("l{each("\t", "\u{a0}", " \u{fe0f}")}l")) == [".././", "././", "/./"]
+
+test "other white space slides if it's drawn so, but a blank letter doesn't" {
+  (letter, top) = each(("\u{2003}", "../../"), ("\u{a0}", "../../"), ("_", "../....../"))
+  var font = slant()
+  font.add(letter, ["  $$", " $$ ", "$$  "])
+  expect rows(banner_of("l{letter}l", font: font))[0] == top
+}
+
+test "a slanted space shares no column with a substitute" {
+  banner = banner_of("l x")
+  expect rows(banner) == ["../.?", "./..?", "/...?"]
+  expect banner.missing == [Missing { letter: "x", font: "slant" }]
+}
+
+test "a space doesn't slide if a row has no protected blank" {
+  expect rows(banner_of("ll ll", font: slant(["  $", "   ", "$  "])))
+    == ["..//.....//", ".//.....//", "//.....//"]
+}
+
+test "a space doesn't slide if it has a stroke" {
+  expect rows(banner_of("l l", font: slant(["  $", " $,", "$  "])))
+    == ["../...../", "./...,./", "/...../"]
+}
+
+test "a slanted space shares no column with a letter of a higher font" {
+  var tall = Font.new("tall", 4)
+  tall.add("T", ["TTT", " T ", " T ", " T "])
+  talls = [tall]
+  spans = [Span { text: "T", style: 0, fonts: talls }, Span { text: " l", style: 1 }]
+  expect rows(render(spans, [slant()], Layout { width: 80 }))
+    == ["TTT", ".T..../", ".T.../", ".T../"]
+}
+
+test "a board's column is only as wide as its slanted words" {
+  entry: Entry<Int> = ["ll ll", "l"].map(text => [Span { text, style: 7 }])
+  board = render_board([entry], [Column {}, Column {}], [slant()], BoardLayout { width: 12 })
+  expect rows(board.banner) == ["..//.//..../", ".//.//..../", "//.//..../"]
+}
