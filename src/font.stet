@@ -95,7 +95,12 @@ pub fn Font.add(edit self, letter: Str, rows: [Str]) fails BadLetter {
   claim if succeeds {
     @glyphs.get(unicode.nfc(letter)) is some(glyph)
       and is_written_as(glyph, rows, @protected_blank)
-      and glyph.stands_apart == (is_white_space(letter) or not glyph.has_strokes())
+      and glyph.stands_apart
+        == if is_white_space(letter) {
+          not is_sliding_space(glyph)
+        } else {
+          not glyph.has_strokes()
+        }
   }
 
   // The font's other letters stay as they were.

@@ -203,7 +203,12 @@ fn random_column(edit rng: random.Rng) -> Column {
 test "boards agree with the model" (seed: u64) {
   var rng = random.new(seed)
   dots = model.random_dots(edit rng)
-  designs = List.filled_by(4, _ => model.random_design(edit rng, dots))
+  spaces_slide = each(false, true)
+  designs = List.filled_by(4, _ => {
+    design = model.random_design(edit rng, dots)
+    if spaces_slide { model.with_sliding_space(edit rng, design) } else { design }
+  })
+
   columns = List.filled_by(1 + rng.below(4), _ => random_column(edit rng))
   entries = List.filled_by(rng.below(5), _ => {
     List.filled_by(

@@ -145,8 +145,18 @@ fn shape_of(key: Key, design: Design, span: Int) -> Shape {
 
   margin = spots.map(spot => spot.column).min() else panic("every shape has a spot")
   for edit spot in spots { spot.column -= margin }
-  is_apart = key.letter == " " or design.lacks(key) or not is_visible(spots)
+  is_apart = if key.letter == " " {
+    is_visible(spots) or Set.of(spots.map(spot => spot.level)).size < design.ascent + design.descent
+  } else {
+    design.lacks(key) or not is_visible(spots)
+  }
+
   Shape { key, spots, is_apart, design, span }
+}
+
+fn Shape.shares_no_column_with(self, other: Shape) -> Bool {
+  is_outgrown = other.design.ascent > @design.ascent or other.design.descent > @design.descent
+  @is_apart or (@key.letter == " " and is_outgrown)
 }
 
 fn Shape.is_space(self) -> Bool { @key is :space | :tab }
@@ -225,9 +235,9 @@ fn shown(pile: [Deposit]) -> (Char, Int?)? {
 fn is_allowed(line: [Placed], next: Placed) -> Bool {
   previous = line.last() else return next.column >= 0
   if next.column <= previous.column or next.end() <= previous.end() { return false }
-  if (next.shape.is_apart or previous.shape.is_apart) and next.column < previous.end() {
-    return false
-  }
+  are_apart = next.shape.shares_no_column_with(previous.shape)
+    or previous.shape.shares_no_column_with(next.shape)
+  if are_apart and next.column < previous.end() { return false }
 
   has_room = next.shape.spots.all(spot => {
     column = next.column + spot.column
@@ -567,6 +577,41 @@ test "it agrees with the model on lines of spaces, in mixed fonts" (seed: u64) {
   layout = Layout {
     width: rng.below(10),
     wrap: each(Wrap.all),
+    align: Align.all[rng.below(3)],
+    indent: rng.below(4),
+  }
+
+  expect_same(designs, random_preference(edit rng), pieces, layout)
+}
+
+// Returns a design whose space has no strokes, and one or two protected blanks in each row.
+pub fn with_sliding_space(edit rng: random.Rng, design: Design) -> Design {
+  var space = [[Dot.blank; 4]; 4], extras = design.extras
+  for edit row in space {
+    for _ in 0..2 { row[rng.below(4)] = :protected }
+  }
+
+  extras[0] = space
+  Design { ..design, extras }
+}
+
+test "it agrees with the model on spaces that slide, in mixed fonts" (seed: u64) {
+  var rng = random.new(seed)
+  dots = random_dots(edit rng)
+  designs = List.filled_by(4, _ => {
+    design = random_design(edit rng, dots)
+    with_sliding_space(edit rng, design)
+  })
+
+  keys: List<Key> = [:a, :a, :accented, :family, :space, :space, :tab, :no_break_space, :unknown]
+  pieces = List.filled_by(12, _ => {
+    key = keys[rng.below(keys.size)]
+    random_piece(edit rng, [key])
+  })
+
+  layout = Layout {
+    width: rng.below(30),
+    wrap: Wrap.all[rng.below(3)],
     align: Align.all[rng.below(3)],
     indent: rng.below(4),
   }

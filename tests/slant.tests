@@ -2,6 +2,8 @@
 import lettering {
   Banner, BoardLayout, Column, Entry, Font, Layout, Missing, Span, render, render_board,
 }
+import random
+import ./model { Dot }
 
 fn slant(space: [Str] = ["  $", " $ ", "$  "]) -> Font {
   var font = Font.new("slant", 3)
@@ -64,4 +66,28 @@ test "a board's column is only as wide as its slanted words" {
   entry: Entry<Int> = ["ll ll", "l"].map(text => [Span { text, style: 7 }])
   board = render_board([entry], [Column {}, Column {}], [slant()], BoardLayout { width: 12 })
   expect rows(board.banner) == ["..//.//..../", ".//.//..../", "//.//..../"]
+}
+
+// This looks only at the finished banner, and knows nothing of where letters belong.
+test "a space keeps its protected blanks, and its neighbors never touch" (seed: u64) {
+  var rng = random.new(seed)
+  fonts = List.filled_by(3, _ => {
+    design = model.random_design(edit rng, [Dot.blank, :protected, :bar, :bar])
+    model.font_of("any", model.with_sliding_space(edit rng, design))
+  })
+
+  texts = ["a", " ", "a"]
+  spans = List.filled_by(3, at => Span { text: texts[at], style: at, fonts: fonts[at..at + 1] })
+  banner = render(spans, [], Layout { width: 80 })
+  space = render(spans[1..2], [], Layout { width: 80 })
+  expect blanks_of_space(banner) == blanks_of_space(space)
+  for row in banner.rows {
+    left = row.find_last_where(cell => cell.style == 0) else continue
+    right = row.find_where(cell => cell.style == 2) else continue
+    expect right > left + 1
+  }
+}
+
+fn blanks_of_space(banner: Banner<Int>) -> Int {
+  banner.rows.sum(row => row.count(cell => cell.char == ' ' and cell.style == 1))
 }
