@@ -5,7 +5,7 @@ None.
 
 ## Rules that must always hold
 1. Two visible strokes share a cell only when a merging rule permits it.
-2. A protected blank is never squeezed out or drawn over.
+2. A protected blank is never squeezed out or drawn over, even in a space that slides.
 3. No row is wider than I asked for.
 4. Every letter of my text appears, in order. One that I can't be shown gets a substitute that I can
    see, and I'm told about it.
@@ -38,8 +38,10 @@ None.
 - Where a merge would leave nothing to be seen of some letter, the later letter stays one column
   further right. A stroke that two letters have alike counts for neither, so a narrow letter may
   merge on its left and then not on its right.
-- Nothing slides over or under a space or a substitute, even from a taller font, and even if the
-  space is drawn with strokes.
+- Nothing slides over or under a substitute, a blank letter that isn't white space, or a space that
+  has a stroke or a row with no protected blank, even from a taller font.
+- The neighbors of a space that slides are the letters just before and after it. It's their fonts'
+  rows that count, and not their ink. A letter that's further off may share a column with it.
 - A break replaces the spaces at which a line wraps, so those aren't protected blanks.
 - Each line takes all the words that fit, even if an earlier break would save rows. So a banner of
   mixed fonts may be too tall for a `height` that a cleverer wrap would meet.
@@ -90,7 +92,8 @@ None.
 ### Boards
 - A column starts as wide as its widest line when nothing wraps, spaces included, or its least width
   if that's more. It never narrows below its least width, or so far that one of its fields would be
-  too wide as a banner with its wrap.
+  too wide as a banner with its wrap. A word counts as wide as it is alone, even if a space that
+  slides makes it narrower, unless its field is narrower than that when nothing wraps.
 - While the columns and gaps are too wide, the widest column that may still narrow loses a cell, and
   in a tie the rightmost does. The height plays no part in that, so a board may be too tall for a
   `height` that other widths would meet.

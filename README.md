@@ -49,6 +49,11 @@ not. With `protected_blank: ' '` and no rules, every letter keeps its whole widt
 digits hold still. The blank Braille pattern, U+2800, means just what a space does in a row, unless
 you make it the protected blank.
 
+A space slides as a letter does if it has no strokes, and has a protected blank in every row of its
+font. The next letter then slides up to those blanks, so a slanted font's words stay close. The same
+goes for other white space. Such a space still shares no column with a substitute, or with a
+neighbor whose font is higher or deeper than its own. Any other space shares none at all.
+
 To read a FIGlet font, import `local/lettering/figlet` and call `figlet.parse(name, bytes)`. A
 letter that can't be drawn, such as one with a tab or a wide character, is left out. Only read fonts
 that you trust, since a small file can be made to take a lot of memory.
@@ -191,7 +196,9 @@ reading a FIGlet file. The next section lists them.
 - No letter is merged away. Each one that has strokes keeps a cell in its own style, which would
   show something else without it.
 - Each letter starts and ends to the right of the one before it. It slides as far left as these rules
-  allow, but never through another letter's ink, or over a space.
+  allow, but never through another letter's ink, which includes a space's protected blanks.
+- White space that you add to a font slides just if it has no strokes, and a protected blank in every
+  row. It shares no column with a neighbor whose font is higher or deeper.
 - Different fonts share the baseline, and lines are aligned as you asked.
 - A letter that the font lacks gets a substitute that has a visible stroke, and shares no column with
   its neighbors. `missing` has just those letters, once for each font's name. White space that the
@@ -222,7 +229,8 @@ reading a FIGlet file. The next section lists them.
 - A column starts as wide as its widest line, or its least width if that's more. The columns lose
   just enough cells to fit, widest and then rightmost first, and are aligned as one block.
 - A column refuses to narrow only at its least width, or where a part of a field that can't be split
-  would no longer fit. That it never narrows too far for its fields is checked on every call.
+  would no longer fit on a line of its own. That it never narrows too far for its fields is checked
+  on every call.
 - You get the first font that fits. One is passed over only if the columns are too wide at their
   narrowest, or the rows and gaps are too tall at the widths that the columns get. No other widths
   are tried, though they might save rows. If no font fits, you get the last one's reason.
@@ -247,15 +255,16 @@ The proofs rely on the first five of these, so a mistake in one could still give
 - A banner's `text()`, `runs()` and `width()`, the order of `missing`, and the reason that
   `Font.add` gives.
 - That a column can narrow to just the least width at which its fields would fit as banners, and
-  that an entry has rows just if it has text.
+  that an entry has rows just if it has text. A column may stop sooner in a rare font, whose sliding
+  space makes the next word narrower than it is alone.
 - That indents change neither a board's font and columns, nor whether and why it fails.
 - That time grows in step with the text.
 
 tests/model.tests also compares whole banners with a slow model, on generated fonts and texts. It
 covers every rule, wrap and alignment, indents, up to four preferred fonts, letters beyond ASCII,
-lines of spaces, and fonts that draw their own space or substitute, or use U+2800.
-tests/board_model.tests does the same for boards, with columns that narrow one cell at a time.
-tests/indent.tests compares boards with and without their indents. tests/narrow.tests looks for lost
-letters in finished banners. tests/invisible.tests compares banners and boards with and without
-invisible characters. test/importer.sh checks that a program which imports the package can prove
-claims of its own from these.
+lines of spaces, spaces that slide, and fonts that draw their own space or substitute, or use
+U+2800. tests/board_model.tests does the same for boards, with columns that narrow one cell at a
+time. tests/indent.tests compares boards with and without their indents. tests/narrow.tests looks
+for lost letters in finished banners. tests/invisible.tests compares banners and boards with and
+without invisible characters. test/importer.sh checks that a program which imports the package can
+prove claims of its own from these.

@@ -33,9 +33,13 @@ pub fn ranges_of(entries: [List<List<Letter>>], columns: [Column]) -> List<Range
         other < ranges.size and wrap.holds_every_paragraph(entry[other], ranges[other].most)
       }
 
+      // A space that slides can change which of the next word's letters merge, so a whole line can
+      // be narrower than that word alone. The field then fits without wrapping.
+      unwrapped = width_needed(letters, :nowhere)
+      needed = min(width_needed(letters, columns[at].wrap), unwrapped)
       ranges[at] = Range {
-        least: max(ranges[at].least, width_needed(letters, columns[at].wrap)),
-        most: max(ranges[at].most, width_needed(letters, :nowhere)),
+        least: max(ranges[at].least, needed),
+        most: max(ranges[at].most, unwrapped),
       }
     }
   }

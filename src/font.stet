@@ -117,8 +117,7 @@ pub fn Font.add(edit self, letter: Str, rows: [Str]) fails BadLetter {
   key = unicode.nfc(letter)
   proof nfc_is_composed(letter, key)
 
-  // Even a space that's drawn with strokes has to keep its words apart.
-  @glyphs[key] = if is_white_space(letter) { glyph.apart() } else { glyph }
+  @glyphs[key] = if is_white_space(letter) { glyph.as_space() } else { glyph }
   if letter is "\u{fffd}" | "?" { @substitute = @choose_substitute().apart() }
 }
 

@@ -21,7 +21,7 @@ test "a letter with no strokes is a gap, as wide as its protected blanks or else
   var font = Font.new("small", 2)
   font.add(" ", each(["   ", ""], ["\u{2800} \u{2800}", ""], [" $$ ", "  $$"]))
   glyph = try glyph_for(font, each(" ", "\t", "\u{a0}"))
-  expect glyph.width == 3 and glyph.stands_apart and not glyph.has_strokes()
+  expect glyph.width == 3 and not glyph.stands_apart and not glyph.has_strokes()
 }
 
 test "another character that looks blank is a stroke" {

@@ -81,6 +81,12 @@ pub fn Glyph.has_strokes(self) -> Bool {
 // Returns the same shape, made to stand apart from its neighbors.
 pub fn Glyph.apart(self) -> Glyph { Glyph { ..self, stands_apart: true } }
 
+// Returns the same shape as white space. It slides only if it has a protected blank in every row
+// and no strokes, since otherwise its neighbors could meet across it, or merge it away.
+pub fn Glyph.as_space(self) -> Glyph {
+  Glyph { ..self, stands_apart: @has_strokes() or @strips.any(strip => strip.ink.is_empty()) }
+}
+
 pub spec fn Strip.ink_at(self, x: Int) -> Ink {
   if @indent <= x < @indent + @ink.size { @ink[x - @indent] } else { :blank }
 }

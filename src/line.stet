@@ -3,7 +3,7 @@ part line_spec
 
 import ./canvas { Canvas, Mark, is_drawn_over, room_is_open_cells }
 import ./font { Font }
-import ./glyph { Glyph, Ink }
+import ./glyph { Ink }
 import ./letter { Letter }
 import ./plan { Look, Plan, columns_of, empty_plan, plan_of, width_of }
 
@@ -68,11 +68,7 @@ pub fn Line.fill(letters: [Letter], max_width: Size) -> Line {
     invariant canvas.ascent == plan_of(letters[..at]).ascent
       and canvas.descent() == plan_of(letters[..at]).descent
 
-    limit = if at == 0 {
-      0
-    } else {
-      first_column_after(letters[at - 1].glyph, columns[at - 1], letter.glyph)
-    }
+    limit = if at == 0 { 0 } else { first_column_after(letters[at - 1], columns[at - 1], letter) }
 
     closest = canvas.closest_column(letters, at, limit)
 
@@ -153,8 +149,15 @@ fn stays_seen(
 
 // A letter starts and ends to the right of where the one before it does. Otherwise letters that
 // share no row, such as . and ', would pile up or swap.
-fn first_column_after(previous: Glyph, previous_column: Size, next: Glyph) -> Size {
-  previous_end = previous_column + previous.width
-  if previous.stands_apart or next.stands_apart { return previous_end }
-  max(previous_column, previous_end - next.width) + 1
+fn first_column_after(previous: Letter, previous_column: Size, next: Letter) -> Size {
+  previous_end = previous_column + previous.glyph.width
+  if keeps_out(previous, next.font) or keeps_out(next, previous.font) { return previous_end }
+  max(previous_column, previous_end - next.glyph.width) + 1
+}
+
+// Says whether a letter shares no column with a neighbor in this font. A space's protected blanks
+// guard only its own font's rows, so a higher or deeper neighbor could reach past them.
+fn keeps_out(letter: Letter, font: Font) -> Bool {
+  is_outgrown = font.ascent > letter.font.ascent or font.descent > letter.font.descent
+  letter.glyph.stands_apart or (is_outgrown and not letter.glyph.has_strokes())
 }

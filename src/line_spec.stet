@@ -52,7 +52,7 @@ spec fn ink_of(at: Int, letters: [Letter], columns: [Size], level: Int, x: Int) 
 
 spec fn are_in_order(letters: [Letter], columns: [Size]) -> Bool {
   columns.size <= letters.size and every at in 1..columns.size {
-    plan.is_in_order(letters[at - 1].glyph, columns[at - 1], letters[at].glyph, columns[at])
+    plan.is_in_order(letters[at - 1], columns[at - 1], letters[at], columns[at])
   }
 }
 
@@ -135,7 +135,7 @@ proof fn closest_is_leftmost(
     == if at == 0 {
       0
     } else {
-      first_column_after(letters[at - 1].glyph, columns[at - 1], letters[at].glyph)
+      first_column_after(letters[at - 1], columns[at - 1], letters[at])
     }
 
   require closest >= limit and is_ready(canvas, letters, columns, closest)
@@ -166,7 +166,7 @@ proof fn room_is_reach(canvas: Canvas, letters: [Letter], columns: [Size], colum
   require 0 < at < letters.size <= Size.max_items(), is_faithful(canvas, letters, columns)
 
   claim plan.can_slide_to(letters[..at], columns, letters[at], column)
-    == (plan.is_in_order(letters[at - 1].glyph, columns[at - 1], letters[at].glyph, column)
+    == (plan.is_in_order(letters[at - 1], columns[at - 1], letters[at], column)
       and canvas.has_room(letters, at, column))
 
   room_is_open_cells(canvas, letters, at, column)

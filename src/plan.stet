@@ -1,7 +1,7 @@
 // Says where the letters of a line belong, going only by their ink and their fonts. It's written to
 // be plainly right, and the code is proved to agree with it. None of this is compiled.
 import ./font { Font }
-import ./glyph { Glyph, Ink }
+import ./glyph { Ink }
 import ./letter { Letter }
 
 // What's on one line, and how many rows it has down to the baseline and below it. A continued
@@ -68,7 +68,7 @@ pub spec fn can_slide_to(letters: [Letter], columns: [Int], next: Letter, column
   require columns.size == letters.size
 
   last = letters.last() else return true
-  is_in_order(last.glyph, columns[columns.size - 1], next.glyph, column)
+  is_in_order(last, columns[columns.size - 1], next, column)
     and every y, strip in next.glyph.strips {
       every x in 0..next.glyph.width {
         strip.ink_at(x) is :blank
@@ -77,13 +77,22 @@ pub spec fn can_slide_to(letters: [Letter], columns: [Int], next: Letter, column
     }
 }
 
-// A letter starts and ends to the right of the one before it, and shares no column with it if
-// either stands apart.
-pub spec fn is_in_order(previous: Glyph, previous_column: Int, next: Glyph, column: Int) -> Bool {
-  previous_end = previous_column + previous.width
+// A letter starts and ends to the right of the one before it, and shares a column with it only if
+// each admits the other.
+pub spec fn is_in_order(previous: Letter, previous_column: Int, next: Letter, column: Int) -> Bool {
+  previous_end = previous_column + previous.glyph.width
   column > previous_column
-    and column + next.width > previous_end
-    and if previous.stands_apart or next.stands_apart { column >= previous_end }
+    and column + next.glyph.width > previous_end
+    and if column < previous_end { admits(previous, next) and admits(next, previous) }
+}
+
+// A letter that stands apart admits no neighbor. Any other that has no strokes is a space that
+// slides, and admits one whose font is no higher and no deeper than its own.
+spec fn admits(letter: Letter, neighbor: Letter) -> Bool {
+  not letter.glyph.stands_apart
+    and (letter.glyph.has_strokes()
+      or (neighbor.font.ascent <= letter.font.ascent
+        and neighbor.font.descent <= letter.font.descent))
 }
 
 // Ink that slides in from the right passes through no other ink. It may stop on one other letter's

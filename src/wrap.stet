@@ -150,8 +150,8 @@ fn last_word_end(letters: [Letter], limit: Size) -> Size? {
   none
 }
 
-// Returns the least width at which a text isn't too wide. With `nowhere`, that's the width of its
-// widest line.
+// Returns the least width at which each part of a text that can't be split fits on a line of its
+// own. With `nowhere`, that's the width of its widest line.
 pub fn width_needed(letters: [Letter], wrap: Wrap) -> Size {
   claim result == 0 or is_too_wide(letters, result - 1, wrap)
   claim if wrap is :nowhere { holds_every_paragraph(letters, result) }
@@ -180,7 +180,7 @@ fn paragraph_width_needed(letters: [Letter], wrap: Wrap) -> Size {
 
   if wrap is :nowhere { return unwrapped_width(letters) }
 
-  // Nothing slides past a space, so a word is as wide by itself as it is anywhere on a line.
+  // A line can always start with the next word, so it's enough that each fits by itself.
   var needed: Size = 0, start = 0
   while first_word_end(letters[start..]) is some(size) {
     invariant start == 0 or start == letters.size or letters[start].kind is not :space

@@ -91,3 +91,27 @@ test "a space keeps its protected blanks, and its neighbors never touch" (seed: 
 fn blanks_of_space(banner: Banner<Int>) -> Int {
   banner.rows.sum(row => row.count(cell => cell.char == ' ' and cell.style == 1))
 }
+
+// A "c" can merge with an "a" only if the "b" between them hasn't. This font's space holds back the
+// first "b", and each "b" holds back the next, so every "abc" after a space is a column narrower.
+fn tighter_after_a_space() -> Font {
+  var font = Font.new("tight", 5, rules: [:overwrite])
+  font.add("a", ["     a", "       a", "", "$", ""])
+  font.add("b", ["    b", "", "$$$$", "", "       $"])
+  font.add("c", ["", "    c$$$", "", "$", ""])
+  font.add("x", ["x", "", "", "", ""])
+  font.add(" ", ["$", "$", "  $", "$", "$"])
+  font
+}
+
+test "a column holds a line that's narrower than one of its words would be alone" {
+  font = tighter_after_a_space()
+  word = "abc".repeat(10)
+  text = "x {word}"
+  line = banner_of(text, font: font)
+  expect line.width() < banner_of(word, font: font).width()
+
+  layout = BoardLayout { width: each(80, line.width()) }
+  board = render_board([[[Span { text, style: 7 }]]], [Column {}], [font], layout)
+  expect board.banner == line and board.columns[0].width == line.width()
+}
