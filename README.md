@@ -202,7 +202,8 @@ reading a FIGlet file. The next section lists them.
 - Different fonts share the baseline, and lines are aligned as you asked.
 - A letter that the font lacks gets a substitute that has a visible stroke, and shares no column with
   its neighbors. `missing` has just those letters, once for each font's name. White space that the
-  font lacks, such as a tab, is drawn as its space instead, and isn't reported.
+  font lacks, such as a tab, is drawn as its space instead, and isn't reported. Nor is a letter that
+  the font draws only without its last U+FE0E or U+FE0F, which gets that drawing.
 - Each line takes as many whole words as fit. Only `:anywhere` splits a word, and `:nowhere` changes
   no paragraph. Wrapping always ends.
 - Spaces are dropped only after a line's last word, or from a paragraph of only spaces that doesn't

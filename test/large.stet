@@ -1,12 +1,19 @@
 // Renders texts of 150,000 letters, in the shapes that would stall a layout that isn't linear.
-import lettering { Layout, Span }
+import lettering { Font, Layout, Span }
 import ../demo/fonts
 
 const letter_count = 150_000
 
-fn check(name: Str, text: Str, layout: Layout, height: Int, width: Int) {
+fn check(
+  name: Str,
+  text: Str,
+  layout: Layout,
+  height: Int,
+  width: Int,
+  font: Font = fonts.outline(),
+) {
   start = Clock.monotonic()
-  banner = lettering.render([Span { text, style: () }], [fonts.outline()], layout)
+  banner = lettering.render([Span { text, style: () }], [font], layout)
   Console.print("{name}: {banner.rows.size} by {banner.width()} in {Clock.monotonic() - start}")
   if banner.rows.size != height or banner.width() != width { panic("{name} has the wrong size") }
 }
@@ -41,4 +48,15 @@ fn main() {
     0,
   )
   check("empty lines", "\n".repeat(letter_count), Layout { width: 80 }, letter_count * 5, 0)
+
+  pasted = "\u{feff}0\u{fe0f}0\u{200b}00\u{200e} ".repeat(letter_count / 5)
+  check("invisible characters", pasted, Layout { width: 80 }, letter_count / 15 * 5, 78)
+
+  // Each slanted letter or space adds one column to the first one's three.
+  var slant = Font.new("slant", 3)
+  slant.add("l", ["  /", " / ", "/  "])
+  slant.add(" ", ["  $", " $ ", "$  "])
+  slanted = "llll ".repeat(letter_count / 5)
+  check("slanted lines", slanted.trim_end(), Layout { width: 76 }, letter_count / 75 * 3, 76, slant)
+  check("one slanted line", slanted, Layout { width: Size.largest() }, 3, letter_count + 2, slant)
 }
