@@ -1,6 +1,7 @@
 import random
 import unicode
 import ./lettering { Layout, Span, render }
+import ./tests/helpers { banner_of, drawn_and_missing }
 
 // Returns a font file of two rows that has a space, ! and ", and leaves its other letters empty.
 fn sample(header: Str, tagged: Str = "") -> Text {
@@ -10,9 +11,8 @@ fn sample(header: Str, tagged: Str = "") -> Text {
 
 const usual_header = "flf2a$ 2 1 8 15 1"
 
-fn drawn(file: [u8], text: Str) -> Text {
-  render([Span { text, style: () }], [parse("sample", file)], Layout { width: 80 }).text()
-}
+fn font_in(file: [u8]) -> Font { parse("sample", file) }
+fn drawn(file: [u8], text: Str) -> Text { banner_of(text, font_in(file)).text() }
 
 test "a font's letters, baseline and hardblanks are read" {
   file = sample(usual_header)
@@ -114,7 +114,7 @@ test refusal {
   sample(usual_header, "99999999999999999999x\n|@\n|@@") => "line 207: a character's code was expected"
 }
 
-expect drawn_and_missing("flf2a$ 1 1 8 0 0\n$@\n漢@", "!") == ("?", ["!"])
+expect drawn_and_missing("!", font_in("flf2a$ 1 1 8 0 0\n$@\n漢@")) == ("?", ["!"])
 
 test "a font that's cut off in a letter's last row is refused" {
   expect refusal("flf2a$ 2 2 8 0 0\n$@\n$@@\n|   @\n|__") == "line 5: the font ends too soon"
@@ -156,22 +156,17 @@ fn one_row_sample(tagged: Str) -> Text {
   "flf2a$ 1 1 8 0 0\n{rows.join("")}{tagged}"
 }
 
-// Returns a text's rows, and the letters that are reported as missing.
-fn drawn_and_missing(file: [u8], text: Str) -> (Text, List<Text>) {
-  banner = render([Span { text, style: () }], [parse("sample", file)], Layout { width: 80 })
-  (banner.text(), banner.missing.map(missing => missing.letter))
-}
-
 const undrawable_letters = "160\n\u{a0}@\n233\n\te@\n0x110000\nx@\n"
 
 test "a letter that can't be drawn is missing, and the rest of the font is read" {
   file = one_row_sample(undrawable_letters)
-  expect drawn_and_missing(file, "OK é") == ("OK ?", ["é"])
-  expect drawn_and_missing(file, "O\u{a0}K") == ("O K", [])
+  expect drawn_and_missing("OK é", font_in(file)) == ("OK ?", ["é"])
+  expect drawn_and_missing("O\u{a0}K", font_in(file)) == ("O K", [])
 }
 
 test "a letter that can't be drawn leaves its earlier drawing, but still needs a code" {
-  expect drawn_and_missing(one_row_sample("{undrawable_letters}75\n漢@\n"), "OK") == ("OK", [])
+  expect drawn_and_missing("OK", font_in(one_row_sample("{undrawable_letters}75\n漢@\n")))
+    == ("OK", [])
   expect refusal(one_row_sample("{undrawable_letters}A\n漢@\n"))
     == "line 110: a character's code was expected"
 }
@@ -212,7 +207,7 @@ test "each letter has the last of its drawings that can be drawn, or is reported
 
   substitute = drawings.get("\u{fffd}") else drawings["?"]
   for letter in ["K", "é", "?", "\u{fffd}"] {
-    (shown, missing) = drawn_and_missing(one_row_sample(tagged), letter)
+    (shown, missing) = drawn_and_missing(letter, font_in(one_row_sample(tagged)))
     expect shown == (drawings.get(letter) else substitute)
     expect missing == if drawings.has(letter) { [] } else { [letter] }
   }
@@ -227,7 +222,7 @@ test "whatever character one letter is drawn with, the next letter is read" {
 }
 
 test "a letter that's drawn with only the blank Braille pattern is missing" {
-  expect drawn_and_missing(one_row_sample("65\n\u{2800}@\n"), "OAK") == ("O?K", ["A"])
+  expect drawn_and_missing("OAK", font_in(one_row_sample("65\n\u{2800}@\n"))) == ("O?K", ["A"])
 }
 
 // Returns a banner of a font's first letters, each in its own style, or else why it was refused.
@@ -319,12 +314,12 @@ test "a comment or a letter in Latin-1 doesn't spoil the letters in UTF-8" {
     "@\n",
   ])
 
-  expect drawn_and_missing(file, `!"`) == ("⣿⣤°±", [])
+  expect drawn_and_missing(`!"`, font_in(file)) == ("⣿⣤°±", [])
 }
 
 test "a letter in Latin-1 that's never used doesn't hide a font's block letters" {
   file = concat([one_row_sample("72\n█▄█@\n73\n█@\n160\n"), [0xa0], "@\n"])
-  expect drawn_and_missing(file, "HI") == ("█▄██", [])
+  expect drawn_and_missing("HI", font_in(file)) == ("█▄██", [])
 }
 
 // Returns a line in Latin-1, or in UTF-8 if it has a character that Latin-1 lacks.
@@ -362,7 +357,7 @@ test "a Latin-1 line that's also valid UTF-8 is read as UTF-8" {
 
 test "a whole font may end with DOS's end-of-file byte, or with NULs" {
   ending = each("\n\u{1a}", "\n\u{1a}\r\n", "\n\u{0}\u{0}\u{0}", "\u{1a}")
-  expect drawn_and_missing(one_row_sample("").trim_end() + ending, "OK") == ("OK", [])
+  expect drawn_and_missing("OK", font_in(one_row_sample("").trim_end() + ending)) == ("OK", [])
 }
 
 test "other text after the last letter is refused, even after the end-of-file byte" {

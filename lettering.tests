@@ -1,15 +1,11 @@
+import ./tests/helpers { small }
+
 fn big() -> Font {
   var font = Font.new("big", 3, descent: 1, rules: classic_rules)
   font.add("H", [`|  |`, `|--|`, `|  |`, ""])
   font.add("L", [`|`, `|`, `|___`, ""])
   font.add("T", [`-----`, `  |`, `  |`, ""])
   font.add("j", [` .$`, ` |`, ` |`, `_/`])
-  font
-}
-
-fn small() -> Font {
-  var font = Font.new("small", 1)
-  for letter in ["H", "L", "T", "j", "x"] { font.add(letter, [letter]) }
   font
 }
 

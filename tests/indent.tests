@@ -4,16 +4,12 @@ import lettering {
   render, render_board,
 }
 import random
-import ./board { large, small }
+import ./helpers { large, rows, small }
 
 type Color = red
 
 fn in_red(text: Str, layout: Layout, fonts: [Font] = [small()]) -> Banner<Color> {
   render([Span { text, style: Color.red }], fonts, layout)
-}
-
-fn rows(banner: Banner<Color>) -> List<Text> {
-  banner.rows.map(row => row.map(cell => "{cell.char}").join("").replace(" ", "."))
 }
 
 test "each continued line is indented alike, by blanks with no style" {

@@ -1,24 +1,7 @@
 // Tries characters that can't be seen, as a caller would.
-import lettering {
-  Banner, BoardLayout, Column, Entry, Font, Layout, Span, Wrap, render, render_board,
-}
+import lettering { BoardLayout, Column, Entry, Font, Layout, Span, Wrap, render, render_board }
 import random
-
-fn one_row() -> Font {
-  var font = Font.new("one row", 1)
-  for letter in ["O", "K", "1"] { font.add(letter, [letter]) }
-  font
-}
-
-fn banner_of(text: Str, font: Font = one_row(), width: Size = 80) -> Banner<()> {
-  render([Span { text, style: () }], [font], Layout { width })
-}
-
-// Returns a text's rows, and the letters that are reported as missing.
-fn drawn_and_missing(text: Str, font: Font = one_row()) -> (Text, List<Text>) {
-  banner = banner_of(text, font)
-  (banner.text(), banner.missing.map(missing => missing.letter))
-}
+import ./helpers { banner_of, drawn_and_missing, small }
 
 test "an invisible character is neither drawn nor reported" {
   text = each("\u{feff}OK", "O\u{200b}K", "\u{200e}O\u{2060}K\u{200f}")
@@ -31,14 +14,14 @@ test "a line doesn't wrap at a zero-width space" {
 
 test "an entry of only an invisible character takes no rows" {
   entries: List<Entry<()>> = ["OK", "\u{feff}", "1"].map(text => [[Span { text, style: () }]])
-  board = render_board(entries, [Column {}], [one_row()], BoardLayout { width: 80 })
+  board = render_board(entries, [Column {}], [small()], BoardLayout { width: 80 })
   expect board.banner.text() == "OK\n1" and board.banner.missing.is_empty()
 }
 
 const invisible: List<Text> = ["\u{200b}", "\u{200e}", "\u{200f}", "\u{2060}", "\u{feff}"]
 
 // Most of these are letters of several characters, which an invisible one could cut in two.
-const pieces: List<Text> = ["O", " ", " ", "\n", "\r\n", "e\u{301}", "👩‍👧", "🇳🇿", "1\u{fe0f}", "x"]
+const pieces: List<Text> = ["O", " ", " ", "\n", "\r\n", "e\u{301}", "👩‍👧", "🇳🇿", "1\u{fe0f}", "%"]
 
 // Returns a font that has even the invisible characters, and then a smaller one that doesn't.
 fn two_fonts() -> List<Font> {
@@ -47,7 +30,7 @@ fn two_fonts() -> List<Font> {
     large.add(letter, ["|{letter.size}|", "|_|"])
   }
 
-  [large, one_row()]
+  [large, small()]
 }
 
 fn sprinkled(edit rng: random.Rng, text: Str) -> Text {
@@ -82,7 +65,7 @@ test "invisible characters change no banner or board, wherever they are" (seed: 
 }
 
 test "every other character is a letter" {
-  font = one_row()
+  font = small()
   (first, end) = each((0, 0x3100), (0xfe00, 0x10000), (0xe0000, 0xe0200))
   for code in first..end {
     text = "{try Char.of(u32(code))}"
@@ -95,11 +78,11 @@ test "a letter with a variation selector is drawn as it is without one" {
 }
 
 test "a letter that the font lacks either way is reported with its variation selector" {
-  expect drawn_and_missing("2\u{fe0f}") == ("?", ["2\u{fe0f}"])
+  expect drawn_and_missing("%\u{fe0f}") == ("?", ["%\u{fe0f}"])
 }
 
 test "a font's own drawing of a letter with a variation selector comes first" {
-  var font = one_row()
+  var font = small()
   font.add("1\u{fe0f}", ["#"])
   expect drawn_and_missing("11\u{fe0f}", font) == ("1#", [])
 }

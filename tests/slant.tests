@@ -3,6 +3,7 @@ import lettering {
   Banner, BoardLayout, Column, Entry, Font, Layout, Missing, Span, render, render_board,
 }
 import random
+import ./helpers { banner_of, only_style, rows }
 import ./model { Dot }
 
 fn slant(space: [Str] = ["  $", " $ ", "$  "]) -> Font {
@@ -12,44 +13,37 @@ fn slant(space: [Str] = ["  $", " $ ", "$  "]) -> Font {
   font
 }
 
-fn banner_of(text: Str, width: Size = 80, font: Font = slant()) -> Banner<Int> {
-  render([Span { text, style: 7 }], [font], Layout { width })
-}
-
-fn rows(banner: Banner<Int>) -> List<Text> {
-  banner.text().replace(" ", ".").split('\n').map(row => Text(row))
-}
-
 test "a slanted space slides, and so does the letter after it" {
-  banner = banner_of("ll ll", each(80, 7))
+  banner = banner_of("ll ll", slant(), each(80, 7))
   expect rows(banner) == ["..//.//", ".//.//", "//.//"]
-  expect [banner.rows[0][4], banner.rows[1][3], banner.rows[2][2]].all(cell => cell.style == 7)
+  blanks = [banner.rows[0][4], banner.rows[1][3], banner.rows[2][2]]
+  expect blanks.all(cell => cell.style == only_style)
 }
 
-expect rows(banner_of("ll ll", 6)) == ["..//", ".//", "//", "..//", ".//", "//"]
-expect rows(banner_of("l  l")) == ["../../", "./../", "/../"]
-expect rows(banner_of("l{each("\t", "\u{a0}", " \u{fe0f}")}l")) == [".././", "././", "/./"]
+expect rows(banner_of("ll ll", slant(), 6)) == ["..//", ".//", "//", "..//", ".//", "//"]
+expect rows(banner_of("l  l", slant())) == ["../../", "./../", "/../"]
+expect rows(banner_of("l{each("\t", "\u{a0}", " \u{fe0f}")}l", slant())) == [".././", "././", "/./"]
 
 test "other white space slides if it's drawn so, but a blank letter doesn't" {
   (letter, top) = each(("\u{2003}", "../../"), ("\u{a0}", "../../"), ("_", "../....../"))
   var font = slant()
   font.add(letter, ["  $$", " $$ ", "$$  "])
-  expect rows(banner_of("l{letter}l", font: font))[0] == top
+  expect rows(banner_of("l{letter}l", font))[0] == top
 }
 
 test "a slanted space shares no column with a substitute" {
-  banner = banner_of("l x")
+  banner = banner_of("l x", slant())
   expect rows(banner) == ["../.?", "./..?", "/...?"]
   expect banner.missing == [Missing { letter: "x", font: "slant" }]
 }
 
 test "a space doesn't slide if a row has no protected blank" {
-  expect rows(banner_of("ll ll", font: slant(["  $", "   ", "$  "])))
+  expect rows(banner_of("ll ll", slant(["  $", "   ", "$  "])))
     == ["..//.....//", ".//.....//", "//.....//"]
 }
 
 test "a space doesn't slide if it has a stroke" {
-  expect rows(banner_of("l l", font: slant(["  $", " $,", "$  "])))
+  expect rows(banner_of("l l", slant(["  $", " $,", "$  "])))
     == ["../...../", "./...,./", "/...../"]
 }
 
@@ -63,7 +57,7 @@ test "a slanted space shares no column with a letter of a higher font" {
 }
 
 test "a board's column is only as wide as its slanted words" {
-  entry: Entry<Int> = ["ll ll", "l"].map(text => [Span { text, style: 7 }])
+  entry: Entry<Int> = ["ll ll", "l"].map(text => [Span { text, style: only_style }])
   board = render_board([entry], [Column {}, Column {}], [slant()], BoardLayout { width: 12 })
   expect rows(board.banner) == ["..//.//..../", ".//.//..../", "//.//..../"]
 }
@@ -108,10 +102,10 @@ test "a column holds a line that's narrower than one of its words would be alone
   font = tighter_after_a_space()
   word = "abc".repeat(10)
   text = "x {word}"
-  line = banner_of(text, font: font)
-  expect line.width() < banner_of(word, font: font).width()
+  line = banner_of(text, font)
+  expect line.width() < banner_of(word, font).width()
 
   layout = BoardLayout { width: each(80, line.width()) }
-  board = render_board([[[Span { text, style: 7 }]]], [Column {}], [font], layout)
+  board = render_board([[[Span { text, style: only_style }]]], [Column {}], [font], layout)
   expect board.banner == line and board.columns[0].width == line.width()
 }
