@@ -42,6 +42,20 @@ test "letters keep their width, touch or merge, as the layout says" {
   expect drawn(sample("flf2a$ 2 1 8 {layout} 1"), "!!").lines()[0] == top
 }
 
+test "a slanted space slides, unless the layout keeps each letter's width" {
+  letters = "  $@\n $ @\n$  @@\n  /@\n / @\n/  @@\n"
+  expect drawn("flf2a$ 3 3 8 0 0\n{letters}", "!! !!") == "  // //\n // //\n// //"
+  expect drawn("flf2a$ 3 3 8 -1 0\n{letters}", "! !") == "  /     /\n /     / \n/     /  "
+}
+
+test "a font that's marked as right to left is drawn from left to right" {
+  expect drawn("flf2a$ 1 1 8 0 0 1 64\n$@\nA@\nB@\n", `!"`) == "AB"
+}
+
+test "the count of comments is trusted, even if the letters are then the wrong ones" {
+  expect drawn_and_missing(`!"`, font_in("flf2a$ 1 1 8 0 1\n$@\nA@\nB@\nC@\n")) == ("BC", [])
+}
+
 test "a letter's code may be decimal, octal or hexadecimal" {
   code = each("233", "0351", "0xE9", "0Xe9")
   file = sample(usual_header, "-2\nx@\nx@@\n\n{code}  E WITH ACUTE\n'@\ne@@\n")

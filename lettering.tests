@@ -1,4 +1,4 @@
-import ./tests/helpers { small }
+import ./tests/helpers { banner_of, small }
 
 fn big() -> Font {
   var font = Font.new("big", 3, descent: 1, rules: classic_rules)
@@ -76,6 +76,16 @@ test "a span's own font sits on the baseline, and stays when the others step dow
   expect render(spans, fonts, Layout { width: 3 }).text() == "jx"
 }
 
+test "the choice counts tries, so a span's own fonts can take it past the end of the banner's" {
+  var widest = Font.new("widest", 1), wide = Font.new("wide", 1)
+  widest.add("a", ["aaa"])
+  wide.add("a", ["aa"])
+  own = [widest, wide, small()]
+  spans = [Span { text: "aa", style: (), fonts: own }, Span { text: "b", style: () }]
+  banner = render(spans, [small()], Layout { width: 3 })
+  expect banner.text() == "aab" and banner.choice == 2
+}
+
 test "each line is only as high as its own fonts" {
   own = [small()]
   spans = [Span { text: "H ", style: () }, Span { text: "xx", style: (), fonts: own }]
@@ -95,6 +105,12 @@ test "a letter doesn't continue into the next span" {
   expect render(spans, [small()], Layout { width: 9 }).text() == "x?"
 }
 
+test "CR LF is one line break, but a CR that ends a span is a space" {
+  spans = [Span { text: "a\r", style: () }, Span { text: "\nb", style: () }]
+  expect banner_of("a\r\nb").text() == "a\nb"
+  expect render(spans, [small()], Layout { width: 80 }).text() == "a \nb"
+}
+
 test "a word isn't split where its style changes" {
   spans = [Span { text: "x H", style: 1 }, Span { text: "L", style: 2 }]
   expect render(spans, [small()], Layout { width: 3 }).text() == "x\nHL"
@@ -105,6 +121,14 @@ test "a missing letter is shown and reported, for the font that was used" {
   expect banner.text() == "|   ?|\n|   ?|\n|___?|___\n"
   expect banner.choice == 0 and banner.missing == [Missing { letter: "x", font: "big" }]
   expect plain("LxL", Layout { width: 3 }).missing.is_empty()
+}
+
+test "a missing letter doesn't make the next font be tried" {
+  var digits = Font.new("digits", 2)
+  digits.add("1", ["|", "|"])
+  banner = render([Span { text: "DOWN", style: () }], [digits, small()], Layout { width: 80 })
+  expect banner.text() == "????\n????" and banner.choice == 0
+  expect banner.missing == ["D", "O", "W", "N"].map(letter => Missing { letter, font: "digits" })
 }
 
 test "no rule merges a substitute away" {

@@ -49,6 +49,16 @@ test "the widest column narrows first, and the rightmost in a tie" {
   expect plain(phrases, two, BoardLayout { width: 5 }) fails :too_wide
 }
 
+test "the height plays no part in the widths, so a board may be too tall though others would fit" {
+  texts: List<List<Text>> = [["aa bb cc dd", "e\nf"], ["x", "long words"]]
+  layout = BoardLayout { width: 17, height: 3 }
+  expect plain(texts, two, layout) fails :too_tall(4)
+
+  board = plain(texts, [Column {}, Column { least_width: 10 }], layout)
+  expect widths(board) == [5, 10]
+  expect rows(board.banner) == ["aa.bb..e", "cc.dd..f", "x......long.words"]
+}
+
 test "a column that doesn't wrap doesn't narrow" {
   columns = [Column { wrap: :nowhere }, Column {}]
   board = plain(phrases, columns, BoardLayout { width: 12 })

@@ -56,6 +56,15 @@ test "a slanted space shares no column with a letter of a higher font" {
     == ["TTT", ".T..../", ".T.../", ".T../"]
 }
 
+test "a slanted space shares no column with a letter of a deeper font" {
+  var deep = Font.new("deep", 3, descent: 1)
+  deep.add("j", ["  /", " / ", "/  ", "j"])
+  deeps = [deep]
+  spans = [Span { text: "l ", style: 0 }, Span { text: "j", style: 1, fonts: deeps }]
+  expect rows(render(spans, [slant()], Layout { width: 80 }))
+    == ["../.../", "./.../", "/.../", "....j"]
+}
+
 test "a board's column is only as wide as its slanted words" {
   entry: Entry<Int> = ["ll ll", "l"].map(text => [Span { text, style: only_style }])
   board = render_board([entry], [Column {}, Column {}], [slant()], BoardLayout { width: 12 })
