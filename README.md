@@ -261,10 +261,10 @@ The proofs rely on the first five of these, so a mistake in one could still give
 - That indents change neither a board's font and columns, nor whether and why it fails.
 - That time grows in step with the text.
 
-tests/model.tests also compares whole banners with a slow model, on generated fonts and texts. It
+tests/agreement.tests also compares whole banners with a slow model, on generated fonts and texts. It
 covers every rule, wrap and alignment, indents, up to four preferred fonts, letters beyond ASCII,
 lines of spaces, spaces that slide, and fonts that draw their own space or substitute, or use
-U+2800. tests/board_model.tests does the same for boards, with columns that narrow one cell at a
+U+2800. It does the same for boards, with columns that narrow one cell at a
 time. tests/indent.tests compares boards with and without their indents. tests/narrow.tests looks
 for lost letters in finished banners. tests/invisible.tests compares banners and boards with and
 without invisible characters. test/importer.sh checks that a program which imports the package can

@@ -1,7 +1,7 @@
-// Compares the package with a slow model, on generated fonts and texts. The model keeps a pile of
-// characters for each cell, and pushes each letter left one column at a time.
-import lettering { Align, Banner, Font, Layout, Missing, NoFit, Rule, Span, Wrap, render }
-import random
+// A slow model of a banner, and the terms in which its fonts and texts are described. It keeps a
+// pile of characters for each cell, and pushes each letter left one column at a time. It mustn't
+// call the package's code, which tests/agreement.tests compares it with.
+import lettering { Layout, Missing, NoFit }
 
 // There's something for every rule to merge.
 pub table Dot | char: Char {
@@ -56,11 +56,10 @@ pub type Merging =
 
 pub type Rules = List<Merging> where it.size <= 3
 pub type Drawing = [[Dot; 4]; 4]
-type Width = Size where it <= 24
 pub type Word = List<Key> where it.size <= 8
 
 // Every font has the first three of these, and may have the others.
-const drawn_letters: List<Text> = ["a", "\u{e9}", "👩‍👩‍👧", " ", "?", "\u{fffd}"]
+pub const drawn_letters: List<Text> = ["a", "\u{e9}", "👩‍👩‍👧", " ", "?", "\u{fffd}"]
 
 // The font has the first `ascent + descent` rows of each drawing.
 pub data Design {
@@ -78,7 +77,6 @@ pub type Position = Size where it <= 3
 
 // A span's style is its position.
 pub data Piece { keys: Word, fonts: Preference }
-type Pieces = List<Piece> where it.size <= 4
 
 data Spot { level: Int, column: Int, char: Char }
 data Shape { key: Key, spots: List<Spot>, is_apart: Bool, design: Design, span: Int }
@@ -89,12 +87,12 @@ pub type Row = List<(Char, Int?)>
 // `width` is that of the letters, without the margin.
 pub data ModelLine { rows: List<Row>, ascent: Int, width: Int }
 
-fn Design.drawing(self, letter: Str) -> Drawing? {
+pub fn Design.drawing(self, letter: Str) -> Drawing? {
   at = try drawn_letters.find_where(drawn => drawn == letter)
   if at < 3 { @drawings[at] } else { @extras[at - 3] }
 }
 
-pub fn Design.lacks(self, key: Key) -> Bool {
+fn Design.lacks(self, key: Key) -> Bool {
   not key.letter.is_blank() and @drawing(key.letter) is none
 }
 
@@ -365,256 +363,37 @@ pub fn model_lines(pieces: [Piece], designs: [Design], layout: Layout) -> List<M
   lines + paragraph_lines(paragraph, layout)
 }
 
-fn model_rows(pieces: [Piece], designs: [Design], layout: Layout) -> List<Row> fails NoFit {
+pub fn model_rows(pieces: [Piece], designs: [Design], layout: Layout) -> List<Row> fails NoFit {
   rows = model_lines(pieces, designs, layout).flat_map(line => line.rows)
   if rows.size > (layout.height else rows.size) { fail :too_tall(rows.size) }
   rows
 }
 
-fn real_rules(rule: Merging) -> List<Rule> {
-  match rule {
-    :equal => [:equal]
-    :underscore => [:underscore]
-    :hierarchy => [:hierarchy]
-    :opposite => [:opposite]
-    :cross => [:cross]
-    :overwrite => [:overwrite]
-    :custom => [:pair('|', '_', 'L')]
-    :tees => [:pair('┤', '├', '┼')]
-    :classic => lettering.classic_rules
-  }
-}
-
-pub fn font_of(name: Str, design: Design) -> Font {
-  protected_blank = design.protected_blank.char
-  rules = design.rules.flat_map(rule => real_rules(rule))
-  var font = Font.new(name, design.ascent, design.descent, rules, protected_blank)
-  for letter in drawn_letters {
-    drawing = design.drawing(letter) else continue
-    rows = drawing[..font.height()].map(
-      row => row.map(dot => "{dot.char}").join("").replace("$", "{protected_blank}")
-    )
-    font.add(letter, rows.map(row => row[..]))
-  }
-
-  font
-}
-
-fn failure_of(spans: [Span<Int>], fonts: [Font], layout: Layout) -> NoFit? {
-  _ = render(spans, fonts, layout) catch reason { return reason }
-  none
-}
-
-pub fn expect_rows(banner: Banner<Int>, rows: [Row]) {
-  expect banner.rows.map(row => row.map(cell => (cell.char, cell.style))) == rows
-  expect banner.width() == (rows.map(row => row.size).max() else 0)
-  expect banner.text() == rows.map(row => text_of(row)).join("\n")
-  expect banner.runs().map(row => row.map(run => (run.text, run.style)))
-    == rows.map(row => row.chunks_by(cell => cell.1).map(run => (text_of(run), run[0].1)))
-}
-
-fn text_of(cells: [(Char, Int?)]) -> Text { cells.map(cell => "{cell.0}").join("") }
-
-fn expect_same(designs: [Design], preference: Preference, pieces: [Piece], layout: Layout) {
-  all_fonts = List.filled_by(4, at => font_of("{at}", designs[at]))
-  fonts = preference.map(at => all_fonts[at])
-  own_fonts = pieces.map(piece => piece.fonts.map(at => all_fonts[at]))
-  texts = pieces.map(piece => piece.keys.map(key => key.text).join(""))
-  spans = List.filled_by(pieces.size, at => Span {
-    text: texts[at],
-    style: Int(at),
-    fonts: own_fonts[at],
-  })
-
+// Returns the position of the design that each piece is drawn in, for each try in turn. There are
+// no tries if a piece has no font.
+pub fn tries(pieces: [Piece], preference: Preference) -> List<List<Position>> {
   // Each piece has a queue of fonts, and draws in the one at its front.
   var queues = pieces.map(piece => if piece.fonts.is_empty() { preference } else { piece.fonts })
-  if queues.any(queue => queue.is_empty()) {
-    expect failure_of(spans, fonts, layout) == :no_font
-    return
-  }
+  if queues.any(queue => queue.is_empty()) { return [] }
 
-  for choice in 0..4 {
-    expected = model_rows(pieces, queues.map(queue => designs[queue[0]]), layout) catch reason {
-      if queues.all(queue => queue.size == 1) {
-        expect failure_of(spans, fonts, layout) == reason
-        return
-      }
-
-      for edit queue in queues {
-        if queue.size > 1 { _ = queue.remove(0) }
-      }
-
-      continue
+  var fronts = List<List<Position>>()
+  loop {
+    fronts.push(queues.map(queue => queue[0]))
+    if queues.all(queue => queue.size == 1) { return fronts }
+    for edit queue in queues {
+      if queue.size > 1 { _ = queue.remove(0) }
     }
-
-    banner = render(spans, fonts, layout)
-    expect banner.choice == choice and banner.width() <= layout.width
-    expect_rows(banner, expected)
-
-    var lacking = List<Missing>()
-    for at, piece in pieces {
-      font = queues[at][0]
-      for key in piece.keys {
-        if designs[font].lacks(key) {
-          lacking.push_unique(Missing { letter: key.letter, font: "{font}" })
-        }
-      }
-    }
-
-    expect banner.missing == lacking
-    return
   }
-
-  panic("no queue has more than four fonts")
 }
 
-test "it agrees with the model" (
-  designs: [Design; 4],
-  preference: Preference,
-  pieces: Pieces,
-  width: Width,
-  wrap: Wrap,
-  align: Align,
-  indent: Size,
-) {
-  // A generated list is often empty, and then nothing is drawn.
-  expect_same(designs, each(preference, [0, 1]), pieces, Layout {
-    width,
-    height: each(none, some(Size(6))),
-    wrap,
-    align,
-    indent,
-  })
-}
-
-fn random_drawing(edit rng: random.Rng, dots: [Dot]) -> Drawing {
-  var drawing = [[Dot.blank; 4]; 4]
-  for edit row in drawing {
-    for edit dot in row {
-      if rng.below(2) == 0 { dot = dots[rng.below(dots.size)] }
+// `chosen` has the position of each piece's design, which is also the name of its font.
+pub fn missing_letters(pieces: [Piece], designs: [Design], chosen: [Position]) -> List<Missing> {
+  var missing = List<Missing>()
+  for at, piece in pieces {
+    for key in piece.keys.filter(key => designs[chosen[at]].lacks(key)) {
+      missing.push_unique(Missing { letter: key.letter, font: "{chosen[at]}" })
     }
   }
 
-  drawing
-}
-
-pub fn random_design(edit rng: random.Rng, dots: [Dot]) -> Design {
-  var drawings = [[[Dot.blank; 4]; 4]; 3], extras: [Drawing?; 3] = [none; 3]
-  for edit drawing in drawings { drawing = random_drawing(edit rng, dots) }
-  for edit extra in extras {
-    if rng.below(2) == 0 {
-      extra = random_drawing(edit rng, if rng.below(4) == 0 { dots[..2] } else { dots })
-    }
-  }
-
-  Design {
-    drawings,
-    extras,
-    ascent: 1 + rng.below(3),
-    descent: rng.below(2),
-    rules: List.filled_by(rng.below(4), _ => Merging.all[rng.below(Merging.all.size)]),
-    protected_blank: match rng.below(8) {
-      0 => :space
-      1 => :no_dots
-      else => :dollar
-    },
-  }
-}
-
-// Each run has only a few of the strokes, so that letters often meet in ways that a rule covers.
-pub fn random_dots(edit rng: random.Rng) -> List<Dot> {
-  blank: Dot = if rng.below(3) == 0 { :no_dots } else { :blank }
-  first = 3 + rng.below(Dot.all.size - 4)
-  [blank, :protected, Dot.all[first], Dot.all[first + 1], Dot.all[3 + rng.below(Dot.all.size - 3)]]
-}
-
-pub fn random_preference(edit rng: random.Rng) -> Preference {
-  List.filled_by(1 + rng.below(4), _ => Position(rng.below(4)))
-}
-
-pub fn random_piece(edit rng: random.Rng, keys: Word) -> Piece {
-  Piece { keys, fonts: if rng.below(5) == 0 { random_preference(edit rng) } else { [] } }
-}
-
-// Generated inputs lean toward short texts and empty letters, in which little merges.
-test "it agrees with the model on crowded lines" (seed: u64) {
-  var rng = random.new(seed)
-  dots = random_dots(edit rng)
-  designs = List.filled_by(4, _ => random_design(edit rng, dots))
-  var pieces = List<Piece>()
-
-  // Some texts begin with spaces, which may be wider than a line.
-  if rng.below(4) == 0 {
-    pieces.push(Piece { keys: List.filled(rng.below(9), Key.space), fonts: [] })
-  }
-
-  for _ in 0..12 {
-    key = Key.all[rng.below([3, 3, 6, Key.all.size][rng.below(4)])]
-    pieces.push(random_piece(edit rng, [key]))
-  }
-
-  layout = Layout {
-    width: rng.below(30),
-    height: if rng.below(2) == 0 { none } else { rng.below(16) },
-    wrap: Wrap.all[rng.below(3)],
-    align: Align.all[rng.below(3)],
-    indent: rng.below(6),
-  }
-
-  expect_same(designs, random_preference(edit rng), pieces, layout)
-}
-
-test "it agrees with the model on lines of spaces, in mixed fonts" (seed: u64) {
-  var rng = random.new(seed)
-  dots = random_dots(edit rng)
-  designs = List.filled_by(4, _ => random_design(edit rng, dots))
-  keys: List<Key> = [:space, :space, :space, :tab, :line_break, :line_break, :a, :no_break_space]
-  pieces = List.filled_by(rng.below(12), _ => {
-    key = keys[rng.below(keys.size)]
-    random_piece(edit rng, List.filled(1 + rng.below(2), key))
-  })
-
-  layout = Layout {
-    width: rng.below(10),
-    wrap: each(Wrap.all),
-    align: Align.all[rng.below(3)],
-    indent: rng.below(4),
-  }
-
-  expect_same(designs, random_preference(edit rng), pieces, layout)
-}
-
-// Returns a design whose space has no strokes, and one or two protected blanks in each row.
-pub fn with_sliding_space(edit rng: random.Rng, design: Design) -> Design {
-  var space = [[Dot.blank; 4]; 4], extras = design.extras
-  for edit row in space {
-    for _ in 0..2 { row[rng.below(4)] = :protected }
-  }
-
-  extras[0] = space
-  Design { ..design, extras }
-}
-
-test "it agrees with the model on spaces that slide, in mixed fonts" (seed: u64) {
-  var rng = random.new(seed)
-  dots = random_dots(edit rng)
-  designs = List.filled_by(4, _ => {
-    design = random_design(edit rng, dots)
-    with_sliding_space(edit rng, design)
-  })
-
-  keys: List<Key> = [:a, :a, :accented, :family, :space, :space, :tab, :no_break_space, :unknown]
-  pieces = List.filled_by(12, _ => {
-    key = keys[rng.below(keys.size)]
-    random_piece(edit rng, [key])
-  })
-
-  layout = Layout {
-    width: rng.below(30),
-    wrap: Wrap.all[rng.below(3)],
-    align: Align.all[rng.below(3)],
-    indent: rng.below(4),
-  }
-
-  expect_same(designs, random_preference(edit rng), pieces, layout)
+  missing
 }

@@ -3,7 +3,9 @@ import lettering {
   Banner, BoardLayout, Column, Entry, Font, Layout, Missing, Span, render, render_board,
 }
 import random
+import ./generators { random_design, with_sliding_space }
 import ./helpers { banner_of, only_style, rows }
+import ./inputs { font_of }
 import ./model { Dot }
 
 fn slant(space: [Str] = ["  $", " $ ", "$  "]) -> Font {
@@ -75,8 +77,8 @@ test "a board's column is only as wide as its slanted words" {
 test "a space keeps its protected blanks, and its neighbors never touch" (seed: u64) {
   var rng = random.new(seed)
   fonts = List.filled_by(3, _ => {
-    design = model.random_design(edit rng, [Dot.blank, :protected, :bar, :bar])
-    model.font_of("any", model.with_sliding_space(edit rng, design))
+    design = random_design(edit rng, [Dot.blank, :protected, :bar, :bar])
+    font_of("any", with_sliding_space(edit rng, design))
   })
 
   texts = ["a", " ", "a"]
