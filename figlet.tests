@@ -1,7 +1,10 @@
+// The helpers come first, and then the tests of headers, letters, codes, encodings and endings.
 import random
 import unicode
 import ./lettering { Layout, Span, render }
 import ./tests/helpers { banner_of, drawn_and_missing }
+
+const usual_header = "flf2a$ 2 1 8 15 1"
 
 // Returns a font file of two rows that has a space, ! and ", and leaves its other letters empty.
 fn sample(header: Str, tagged: Str = "") -> Text {
@@ -9,10 +12,59 @@ fn sample(header: Str, tagged: Str = "") -> Text {
   "{header}\nA comment\n{letters}{"@\n@@\n".repeat(99)}{tagged}"
 }
 
-const usual_header = "flf2a$ 2 1 8 15 1"
+// Returns a font file of one row that has a space, ?, K and O, and leaves its other letters empty.
+fn one_row_sample(tagged: Str) -> Text {
+  rows = untagged_codes.map(code => match char_of(code) {
+    some(' ') => "$@\n"
+    some(letter) if letter is '?' | 'K' | 'O' => "{letter}@\n"
+    else => "@\n"
+  })
+
+  "flf2a$ 1 1 8 0 0\n{rows.join("")}{tagged}"
+}
+
+const undrawable_letters = "160\n\u{a0}@\n233\n\te@\n0x110000\nx@\n"
 
 fn font_in(file: [u8]) -> Font { parse("sample", file) }
 fn drawn(file: [u8], text: Str) -> Text { banner_of(text, font_in(file)).text() }
+
+fn rules_for(layout: Str) -> List<Rule> { parse("sample", sample("flf2a$ 2 1 8 {layout}")).rules }
+
+fn refusal(file: Str) -> Text {
+  _ = parse("sample", file) catch e { return "{e}" }
+  "read"
+}
+
+// Returns a banner of a font's first letters, each in its own style, or else why it was refused.
+fn outcome(file: [u8]) -> Text {
+  font = parse("sample", file) catch e { return "{e}" }
+  letters = ["!", `"`, " ", "#", "x", "!"]
+  spans = List.filled_by(letters.size, at => Span { text: letters[at], style: at })
+  banner = render(spans, [font], Layout { width: 80 })
+  cells = banner.rows.map(row => row.map(cell => "{cell.char}{cell.style else -1}"))
+  "{cells} {banner.missing}"
+}
+
+// Returns each character that Unicode counts as another spelling of a second, along with that one.
+fn other_spellings() -> List<(Char, Char)> {
+  var pairs = List<(Char, Char)>()
+  for code in 0..0x30000 {
+    other = char_of(code) else continue
+    if unicode.nfc("{other}").char_list() is [usual] and usual != other {
+      pairs.push((other, usual))
+    }
+  }
+
+  pairs
+}
+
+// Returns a line in Latin-1, or in UTF-8 if it has a character that Latin-1 lacks.
+fn in_latin1(line: Str) -> List<u8> {
+  bytes = line.char_list().filter_map(char => u8.of(Int(char)))
+  if bytes.size == line.char_count() { bytes } else { copy line.bytes }
+}
+
+// Headers
 
 test "a font's letters, baseline and hardblanks are read" {
   file = sample(usual_header)
@@ -23,7 +75,14 @@ test "a font's letters, baseline and hardblanks are read" {
   expect drawn("\u{feff}{file.replace("\n", "\r\n")}\r\n", `!"! !`) == drawn(file, `!"! !`)
 }
 
-fn rules_for(layout: Str) -> List<Rule> { parse("sample", sample("flf2a$ 2 1 8 {layout}")).rules }
+expect parse("sample", sample("flf2a$ 2 {each(0, 3)} 8 0 1")).ascent == 2
+
+test refusal {
+  ""                  => "line 1: this isn't a FIGlet font's header"
+  "flf2a$ 2 1 8 0"    => "line 1: this isn't a FIGlet font's header"
+  "flf2a$ 0 1 8 0 0"  => "line 1: this isn't a FIGlet font's header"
+  "flf2a$ 1 1 8 0 -1" => "line 1: this isn't a FIGlet font's header"
+}
 
 test rules_for {
   "-1 1"         => []
@@ -56,121 +115,46 @@ test "the count of comments is trusted, even if the letters are then the wrong o
   expect drawn_and_missing(`!"`, font_in("flf2a$ 1 1 8 0 1\n$@\nA@\nB@\nC@\n")) == ("BC", [])
 }
 
-test "a letter's code may be decimal, octal or hexadecimal" {
-  code = each("233", "0351", "0xE9", "0Xe9")
-  file = sample(usual_header, "-2\nx@\nx@@\n\n{code}  E WITH ACUTE\n'@\ne@@\n")
-  expect drawn(file, "é") == "'\ne"
+test "the hardblank is the one that the header names, and $ is then a stroke" {
+  file = "flf2a% 1 1 8 {each(0, -1)} 0\n%@\n$%$@\n"
+  expect drawn(file, "!!") == "$ $$ $"
 }
 
-test "code 0 stands in for a letter that's absent or blank" {
-  expect drawn(sample(usual_header, "0\n#@\n#@@\n65\n$@\n @@\n"), "A漢") == "##\n##"
+test "a date at the end of a header isn't the font's layout" {
+  expect drawn("flf2a$ 1 1 8 0 0 March 1995\n$@\n|!|@\n", "!!") == "|!||!|"
+  expect drawn("flf2a$ 1 1 8 0 0 0 129 March 1995\n$@\n|!|@\n", "!!") == "|!|!|"
 }
 
-test "the Kelvin sign doesn't replace K" {
-  file = sample(usual_header, "75\n|<@\n|\\@@\n0x212A  KELVIN SIGN\no|<@\n |\\@@\n")
-  expect drawn(file, "K") == "|<\n|\\"
+table HeaderWord | text: Str                 | is_number: Bool {
+  zero           | "0"                       | true
+  equal_rule     | "129"                     | true
+  year           | "1995"                    | true
+  negative       | "-1"                      | true
+  huge           | "99999999999999999999999" | true
+  month          | "March"                   | false
+  day            | "3rd"                     | false
+  version        | "2.1"                     | false
+  dash           | "-"                       | false
 }
 
-test "the Kelvin sign stands in for a K that can't be drawn" {
-  expect drawn(sample(usual_header, "75\n漢@\n@@\n0x212A\no|<@\n@@\n"), "K") == "o|<\n"
+test "a header's numbers end at its first other word, whatever follows" (words: List<HeaderWord>) {
+  count = words.find_where(word => not word.is_number) else words.size
+  start = "flf2a$ 1 1 8 {each(-1, 0, 1)} 0"
+  [whole, numbers] = [words[..], words[..count]].map(kept => {
+    outcome("{start}{kept.map(word => " {word.text}").join("")}\n$@\n|!|@\n|_ @\n _|@\n")
+  }) else panic("there are two files")
+
+  expect whole == numbers
 }
 
-// Returns each character that Unicode counts as another spelling of a second, along with that one.
-fn other_spellings() -> List<(Char, Char)> {
-  var pairs = List<(Char, Char)>()
-  for code in 0..0x30000 {
-    other = char_of(code) else continue
-    if unicode.nfc("{other}").char_list() is [usual] and usual != other {
-      pairs.push((other, usual))
-    }
-  }
-
-  pairs
+test "any number may come before a header's full layout" {
+  direction = each(HeaderWord.all.filter(word => word.is_number))
+  expect rules_for("0 1 {direction.text} 129") == [:equal]
 }
 
-test "a letter has its own code's drawing, or else that of another spelling" {
-  pairs = other_spellings()
-  others = pairs.map(((other, _)) => "{Int(other)}\nother@\n@@\n").join("")
-  own = pairs.map(((_, usual)) => "{Int(usual)}\nown@\n@@\n").join("")
-  (tagged, expected) = each((own + others, "own\n"), (others + own, "own\n"), (others, "other\n"))
-  fonts = [parse("sample", sample(usual_header, tagged))]
-  expect pairs.size > 1000
-  for (_, usual) in pairs {
-    expect render([Span { text: "{usual}", style: () }], fonts, Layout { width: 9 }).text()
-      == expected
-  }
-}
-
-test "a file that isn't UTF-8 is read as Latin-1" {
-  expect drawn(concat([sample(usual_header, "65\n"), [0xb0], "@\n@@\n"]), "A") == "°\n"
-}
-
-expect parse("short", "flf2a$ 1 1 8 0 0\n$@\n!@\n").has("!")
-expect parse("sample", sample("flf2a$ 2 {each(0, 3)} 8 0 1")).ascent == 2
-
-fn refusal(file: Str) -> Text {
-  _ = parse("sample", file) catch e { return "{e}" }
-  "read"
-}
-
-test refusal {
-  ""                                      => "line 1: this isn't a FIGlet font's header"
-  "flf2a$ 2 1 8 0"                        => "line 1: this isn't a FIGlet font's header"
-  "flf2a$ 0 1 8 0 0"                      => "line 1: this isn't a FIGlet font's header"
-  "flf2a$ 1 1 8 0 -1"                     => "line 1: this isn't a FIGlet font's header"
-  "flf2a$ 99999999999 1 8 0 0\n$@"        => "line 2: the font ends too soon"
-  "flf2a$ 1 1 8 0 99999999999\n$@"        => "line 2: the font ends too soon"
-  "flf2a$ 2 1 8 0 0\n$@\n$@@\n|@"         => "line 4: the font ends too soon"
-  sample(usual_header, "65")              => "line 207: the font ends too soon"
-  sample(usual_header, "A\n|@\n|@@")      => "line 207: a character's code was expected"
-  sample(usual_header, "0xd800\n|@\n|@@") => "read"
-  sample(usual_header, "0xd800\n|@")      => "line 208: the font ends too soon"
-  sample(usual_header, "99999999999999999999x\n|@\n|@@") => "line 207: a character's code was expected"
-}
+// The rows of a letter
 
 expect drawn_and_missing("!", font_in("flf2a$ 1 1 8 0 0\n$@\n漢@")) == ("?", ["!"])
-
-test "a font that's cut off in a letter's last row is refused" {
-  expect refusal("flf2a$ 2 2 8 0 0\n$@\n$@@\n|   @\n|__") == "line 5: the font ends too soon"
-}
-
-test "wherever a font is cut off, it's refused or has only whole letters" {
-  sheet = each(
-    "flf2a$ 1 1 8 0 0\n$@\n|_ _|@\n°°┐@\n",
-    "flf2a$ 2 2 8 0 0\n$@\n$@@\n|    @\n|_ _|@@\n@@@#\n°°┐##\n",
-    sample(usual_header, "0x21  AGAIN\n|   @\n|__ @@\n"),
-    sample(usual_header, "0x21  WIDE\n|漢 @\n|__ @@\n0x110000\n|@\n|@@\n"),
-  )
-
-  whole = sheet.replace("\n", each("\n", "\r\n"))
-  for size in 0..=whole.size {
-    file = whole.bytes[..size]
-    font = parse("sample", file) catch _ {
-      // Only the last line break may be lost without harm.
-      expect size < whole.trim_end().size
-      continue
-    }
-
-    // A letter may be drawn again further on, so this compares it with the file up to a whole line.
-    complete = whole[..size - 1 + whole.bytes[size - 1..].find_or_end('\n')]
-    for letter in ["!", `"`] {
-      if font.has(letter) { expect drawn(file, letter) == drawn(complete, letter) }
-    }
-  }
-}
-
-// Returns a font file of one row that has a space, ?, K and O, and leaves its other letters empty.
-fn one_row_sample(tagged: Str) -> Text {
-  rows = untagged_codes.map(code => match char_of(code) {
-    some(' ') => "$@\n"
-    some(letter) if letter is '?' | 'K' | 'O' => "{letter}@\n"
-    else => "@\n"
-  })
-
-  "flf2a$ 1 1 8 0 0\n{rows.join("")}{tagged}"
-}
-
-const undrawable_letters = "160\n\u{a0}@\n233\n\te@\n0x110000\nx@\n"
 
 test "a letter that can't be drawn is missing, and the rest of the font is read" {
   file = one_row_sample(undrawable_letters)
@@ -183,6 +167,68 @@ test "a letter that can't be drawn leaves its earlier drawing, but still needs a
     == ("OK", [])
   expect refusal(one_row_sample("{undrawable_letters}A\n漢@\n"))
     == "line 110: a character's code was expected"
+}
+
+test "whatever character one letter is drawn with, the next letter is read" {
+  for code in 0..0x3100 {
+    char = char_of(code) else continue
+    if char == '\n' { continue }
+    expect drawn("flf2a$ 1 1 8 0 0\n$@\n|{char}|@\nok@\n", `"`) == "ok"
+  }
+}
+
+test "a letter that's drawn with only the blank Braille pattern is missing" {
+  expect drawn_and_missing("OAK", font_in(one_row_sample("65\n\u{2800}@\n"))) == ("O?K", ["A"])
+}
+
+test "the blank Braille pattern means what a space does, anywhere in a letter's rows" (seed: u64) {
+  var rng = random.new(seed), spaced = "", dotted = ""
+  height = 1 + rng.below(2)
+  for _ in 0..4 * height {
+    row = List.filled_by(rng.below(4), _ => [" ", " ", "$", "|", "⣿"][rng.below(5)]).join("")
+    for char in "{row}@{" ".repeat(rng.below(2))}\n".chars {
+      spaced.push_char(char)
+      dotted.push_char(if char == ' ' and rng.below(4) > 0 { '\u{2800}' } else { char })
+    }
+  }
+
+  // The file may also stop anywhere in those rows.
+  header = "flf2a$ {height} 1 8 {["-1 0", "0 0", "1 0", "0 0 0 128"][rng.below(4)]}\n"
+  for size in 0..=spaced.char_count() {
+    [expected, found] = [spaced, dotted].map(rows => {
+      outcome(header + rows.char_list()[..size].map(char => "{char}").join(""))
+    }) else panic("there are two files")
+
+    expect found == expected
+  }
+}
+
+test "a font whose hardblank is the blank Braille pattern keeps it as that" {
+  file = "flf2a\u{2800} 1 1 8 {each(0, -1)} 0\n\u{2800}@\n⡇\u{2800}@\n"
+  expect drawn(file, "!!") == "⡇ ⡇ "
+}
+
+// Codes and spellings
+
+test "the seven letters after ~ are Ä, Ö, Ü, ä, ö, ü and ß, in that order" {
+  file = "flf2a$ 1 1 8 0 0\n$@\n{"@\n".repeat(94)}1@\n2@\n3@\n4@\n5@\n6@\n7@\n"
+  expect drawn(file, "ÄÖÜäöüß") == "1234567"
+}
+
+test "a letter's code may be decimal, octal or hexadecimal" {
+  code = each("233", "0351", "0xE9", "0Xe9")
+  file = sample(usual_header, "-2\nx@\nx@@\n\n{code}  E WITH ACUTE\n'@\ne@@\n")
+  expect drawn(file, "é") == "'\ne"
+}
+
+test refusal {
+  sample(usual_header, "A\n|@\n|@@")                     => "line 207: a character's code was expected"
+  sample(usual_header, "0xd800\n|@\n|@@")                => "read"
+  sample(usual_header, "99999999999999999999x\n|@\n|@@") => "line 207: a character's code was expected"
+}
+
+test "code 0 stands in for a letter that's absent or blank" {
+  expect drawn(sample(usual_header, "0\n#@\n#@@\n65\n$@\n @@\n"), "A漢") == "##\n##"
 }
 
 // `letter` is the one that a code stands for, if any. Code 0 stands for the substitute.
@@ -227,95 +273,32 @@ test "each letter has the last of its drawings that can be drawn, or is reported
   }
 }
 
-test "whatever character one letter is drawn with, the next letter is read" {
-  for code in 0..0x3100 {
-    char = char_of(code) else continue
-    if char == '\n' { continue }
-    expect drawn("flf2a$ 1 1 8 0 0\n$@\n|{char}|@\nok@\n", `"`) == "ok"
+test "the Kelvin sign doesn't replace K" {
+  file = sample(usual_header, "75\n|<@\n|\\@@\n0x212A  KELVIN SIGN\no|<@\n |\\@@\n")
+  expect drawn(file, "K") == "|<\n|\\"
+}
+
+test "the Kelvin sign stands in for a K that can't be drawn" {
+  expect drawn(sample(usual_header, "75\n漢@\n@@\n0x212A\no|<@\n@@\n"), "K") == "o|<\n"
+}
+
+test "a letter has its own code's drawing, or else that of another spelling" {
+  pairs = other_spellings()
+  others = pairs.map(((other, _)) => "{Int(other)}\nother@\n@@\n").join("")
+  own = pairs.map(((_, usual)) => "{Int(usual)}\nown@\n@@\n").join("")
+  (tagged, expected) = each((own + others, "own\n"), (others + own, "own\n"), (others, "other\n"))
+  fonts = [parse("sample", sample(usual_header, tagged))]
+  expect pairs.size > 1000
+  for (_, usual) in pairs {
+    expect render([Span { text: "{usual}", style: () }], fonts, Layout { width: 9 }).text()
+      == expected
   }
 }
 
-test "a letter that's drawn with only the blank Braille pattern is missing" {
-  expect drawn_and_missing("OAK", font_in(one_row_sample("65\n\u{2800}@\n"))) == ("O?K", ["A"])
-}
+// Encodings
 
-// Returns a banner of a font's first letters, each in its own style, or else why it was refused.
-fn outcome(file: [u8]) -> Text {
-  font = parse("sample", file) catch e { return "{e}" }
-  letters = ["!", `"`, " ", "#", "x", "!"]
-  spans = List.filled_by(letters.size, at => Span { text: letters[at], style: at })
-  banner = render(spans, [font], Layout { width: 80 })
-  cells = banner.rows.map(row => row.map(cell => "{cell.char}{cell.style else -1}"))
-  "{cells} {banner.missing}"
-}
-
-test "the blank Braille pattern means what a space does, anywhere in a letter's rows" (seed: u64) {
-  var rng = random.new(seed), spaced = "", dotted = ""
-  height = 1 + rng.below(2)
-  for _ in 0..4 * height {
-    row = List.filled_by(rng.below(4), _ => [" ", " ", "$", "|", "⣿"][rng.below(5)]).join("")
-    for char in "{row}@{" ".repeat(rng.below(2))}\n".chars {
-      spaced.push_char(char)
-      dotted.push_char(if char == ' ' and rng.below(4) > 0 { '\u{2800}' } else { char })
-    }
-  }
-
-  // The file may also stop anywhere in those rows.
-  header = "flf2a$ {height} 1 8 {["-1 0", "0 0", "1 0", "0 0 0 128"][rng.below(4)]}\n"
-  for size in 0..=spaced.char_count() {
-    [expected, found] = [spaced, dotted].map(rows => {
-      outcome(header + rows.char_list()[..size].map(char => "{char}").join(""))
-    }) else panic("there are two files")
-
-    expect found == expected
-  }
-}
-
-test "a font whose hardblank is the blank Braille pattern keeps it as that" {
-  file = "flf2a\u{2800} 1 1 8 {each(0, -1)} 0\n\u{2800}@\n⡇\u{2800}@\n"
-  expect drawn(file, "!!") == "⡇ ⡇ "
-}
-
-test "the hardblank is the one that the header names, and $ is then a stroke" {
-  file = "flf2a% 1 1 8 {each(0, -1)} 0\n%@\n$%$@\n"
-  expect drawn(file, "!!") == "$ $$ $"
-}
-
-test "the seven letters after ~ are Ä, Ö, Ü, ä, ö, ü and ß, in that order" {
-  file = "flf2a$ 1 1 8 0 0\n$@\n{"@\n".repeat(94)}1@\n2@\n3@\n4@\n5@\n6@\n7@\n"
-  expect drawn(file, "ÄÖÜäöüß") == "1234567"
-}
-
-test "a date at the end of a header isn't the font's layout" {
-  expect drawn("flf2a$ 1 1 8 0 0 March 1995\n$@\n|!|@\n", "!!") == "|!||!|"
-  expect drawn("flf2a$ 1 1 8 0 0 0 129 March 1995\n$@\n|!|@\n", "!!") == "|!|!|"
-}
-
-table HeaderWord | text: Str                 | is_number: Bool {
-  zero           | "0"                       | true
-  equal_rule     | "129"                     | true
-  year           | "1995"                    | true
-  negative       | "-1"                      | true
-  huge           | "99999999999999999999999" | true
-  month          | "March"                   | false
-  day            | "3rd"                     | false
-  version        | "2.1"                     | false
-  dash           | "-"                       | false
-}
-
-test "a header's numbers end at its first other word, whatever follows" (words: List<HeaderWord>) {
-  count = words.find_where(word => not word.is_number) else words.size
-  start = "flf2a$ 1 1 8 {each(-1, 0, 1)} 0"
-  [whole, numbers] = [words[..], words[..count]].map(kept => {
-    outcome("{start}{kept.map(word => " {word.text}").join("")}\n$@\n|!|@\n|_ @\n _|@\n")
-  }) else panic("there are two files")
-
-  expect whole == numbers
-}
-
-test "any number may come before a header's full layout" {
-  direction = each(HeaderWord.all.filter(word => word.is_number))
-  expect rules_for("0 1 {direction.text} 129") == [:equal]
+test "a file that isn't UTF-8 is read as Latin-1" {
+  expect drawn(concat([sample(usual_header, "65\n"), [0xb0], "@\n@@\n"]), "A") == "°\n"
 }
 
 test "a comment or a letter in Latin-1 doesn't spoil the letters in UTF-8" {
@@ -334,12 +317,6 @@ test "a comment or a letter in Latin-1 doesn't spoil the letters in UTF-8" {
 test "a letter in Latin-1 that's never used doesn't hide a font's block letters" {
   file = concat([one_row_sample("72\n█▄█@\n73\n█@\n160\n"), [0xa0], "@\n"])
   expect drawn_and_missing("HI", font_in(file)) == ("█▄██", [])
-}
-
-// Returns a line in Latin-1, or in UTF-8 if it has a character that Latin-1 lacks.
-fn in_latin1(line: Str) -> List<u8> {
-  bytes = line.char_list().filter_map(char => u8.of(Int(char)))
-  if bytes.size == line.char_count() { bytes } else { copy line.bytes }
 }
 
 test "a font is the same whichever of its lines are in Latin-1" (seed: u64) {
@@ -367,6 +344,47 @@ test "a font is the same whichever of its lines are in Latin-1" (seed: u64) {
 
 test "a Latin-1 line that's also valid UTF-8 is read as UTF-8" {
   expect drawn(concat(["flf2a$ 1 1 8 0 0\n$@\n", in_latin1("Ã©@\n°@\n")]), `!"`) == "é°"
+}
+
+// Where a file ends
+
+expect parse("short", "flf2a$ 1 1 8 0 0\n$@\n!@\n").has("!")
+
+test refusal {
+  "flf2a$ 99999999999 1 8 0 0\n$@"   => "line 2: the font ends too soon"
+  "flf2a$ 1 1 8 0 99999999999\n$@"   => "line 2: the font ends too soon"
+  "flf2a$ 2 1 8 0 0\n$@\n$@@\n|@"    => "line 4: the font ends too soon"
+  sample(usual_header, "65")         => "line 207: the font ends too soon"
+  sample(usual_header, "0xd800\n|@") => "line 208: the font ends too soon"
+}
+
+test "a font that's cut off in a letter's last row is refused" {
+  expect refusal("flf2a$ 2 2 8 0 0\n$@\n$@@\n|   @\n|__") == "line 5: the font ends too soon"
+}
+
+test "wherever a font is cut off, it's refused or has only whole letters" {
+  sheet = each(
+    "flf2a$ 1 1 8 0 0\n$@\n|_ _|@\n°°┐@\n",
+    "flf2a$ 2 2 8 0 0\n$@\n$@@\n|    @\n|_ _|@@\n@@@#\n°°┐##\n",
+    sample(usual_header, "0x21  AGAIN\n|   @\n|__ @@\n"),
+    sample(usual_header, "0x21  WIDE\n|漢 @\n|__ @@\n0x110000\n|@\n|@@\n"),
+  )
+
+  whole = sheet.replace("\n", each("\n", "\r\n"))
+  for size in 0..=whole.size {
+    file = whole.bytes[..size]
+    font = parse("sample", file) catch _ {
+      // Only the last line break may be lost without harm.
+      expect size < whole.trim_end().size
+      continue
+    }
+
+    // A letter may be drawn again further on, so this compares it with the file up to a whole line.
+    complete = whole[..size - 1 + whole.bytes[size - 1..].find_or_end('\n')]
+    for letter in ["!", `"`] {
+      if font.has(letter) { expect drawn(file, letter) == drawn(complete, letter) }
+    }
+  }
 }
 
 test "a whole font may end with DOS's end-of-file byte, or with NULs" {
