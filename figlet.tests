@@ -152,6 +152,13 @@ test "any number may come before a header's full layout" {
   expect rules_for("0 1 {direction.text} 129") == [:equal]
 }
 
+test "a header's third word is never read, but a number that's needed has to fit in an Int" {
+  huge = "99999999999999999999999"
+  expect drawn("flf2a$ 1 1 {each("wide", huge)} 0 0 0 129\n$@\n|!|@\n", "!!") == "|!|!|"
+  expect rules_for("1 1 0 {huge}") == [:equal]
+  expect refusal("flf2a$ 1 {huge} 8 0 0\n$@\n") == "line 1: this isn't a FIGlet font's header"
+}
+
 // The rows of a letter
 
 expect drawn_and_missing("!", font_in("flf2a$ 1 1 8 0 0\n$@\n漢@")) == ("?", ["!"])
@@ -418,6 +425,15 @@ test "wherever a file stops, bytes 1A and 00 after that count as white space" (
     expect outcome(whole[..size] + ending.map(filler => filler.text).join(""))
       == outcome(whole[..size] + ending.map(filler => filler.as_white_space).join(""))
   }
+}
+
+test "bytes 1A and 00 are white space even where the file ends with its header" {
+  expect refusal("flf2a$ 1 1 8 0 0{each("\u{1a}", "\u{0}")}") == "line 1: the font ends too soon"
+}
+
+test "bytes 1A and 00 are white space before a last U+2800, even if that's the hardblank" {
+  file = "flf2a\u{2800} 1 1 8 0 0\n\u{2800}@\na{each("\u{1a}", "\u{0}")}\u{2800}\n"
+  expect drawn_and_missing("!", font_in(file)) == ("a", [])
 }
 
 test "before the end of a file, bytes 1A and 00 aren't white space" {
