@@ -6,6 +6,8 @@
 
 pub module
 
+part figlet_header
+
 import unicode
 import ./lettering { Ascent, Font, Rule }
 import ./src/rules { braille_blank }
@@ -26,19 +28,6 @@ BadFont is Shown {
     "line {@line}: {reason}"
   }
 }
-
-data Header {
-  hardblank: Char,
-  height: Ascent,
-  ascent: Ascent,
-  comment_lines: Size,
-  // The bits of what the format calls Full_Layout.
-  layout: Size,
-}
-
-const kerning_bit = 64
-const smushing_bit = 128
-const rule_bits = 63
 
 // The letters that come first in every font, with no code before them.
 const untagged_codes = List.filled_by(95, at => Int(32 + at)) + [196, 214, 220, 228, 246, 252, 223]
@@ -113,67 +102,6 @@ fn with_blank_padding(text: Str) -> Text {
   })
 
   body + ending.replace("\u{1a}", " ").replace("\u{0}", " ")
-}
-
-fn read_header(line: Str) -> Header? {
-  rest = try line.strip_prefix("flf2a")
-  (hardblank, size) = try rest.bytes.decode_char(0)
-  words = rest[size..].words().list()
-  numbers = words.map(word => word.to_int())
-  [some(height), some(baseline), _, some(old_layout), some(comment_lines), ..] =
-    numbers else return none
-
-  // The print direction comes next. A word in its place ends the numbers, so the year in a date
-  // isn't taken for the full layout.
-  layout = if numbers.get(6) is some(some(full_layout)) and is_number(words[5]) {
-    full_layout
-  } else {
-    from_old_layout(old_layout)
-  }
-
-  // FIGlet never reads the baseline, so a font that works there may give one outside its rows.
-  ascent = if 1 <= baseline <= height { baseline } else { height }
-  Header {
-    hardblank,
-    height: try Ascent.of(height),
-    ascent: try Ascent.of(ascent),
-    comment_lines: try Size.of(comment_lines),
-    layout: try Size.of(layout),
-  }
-}
-
-// A number that's too large for an Int is still a number.
-fn is_number(word: Str) -> Bool {
-  _ = word.parse_int() catch reason { return reason is :too_large }
-  true
-}
-
-fn from_old_layout(layout: Int) -> Int {
-  if layout < 0 {
-    0
-  } else if layout == 0 {
-    kerning_bit
-  } else {
-    smushing_bit | (layout & rule_bits)
-  }
-}
-
-fn Header.rules(self) -> List<Rule> {
-  if (@layout & smushing_bit) == 0 { return [] }
-  if (@layout & rule_bits) == 0 { return [:overwrite] }
-  by_bit: List<(Int, Rule)> = [
-    (1, :equal),
-    (2, :underscore),
-    (4, :hierarchy),
-    (8, :opposite),
-    (16, :cross),
-  ]
-  by_bit.filter(((bit, _)) => (@layout & bit) != 0).map(((_, rule)) => rule)
-}
-
-// In a font whose letters don't slide at all, every blank is protected.
-fn Header.protected_blank(self) -> Char {
-  if (@layout & (kerning_bit | smushing_bit)) == 0 { ' ' } else { @hardblank }
 }
 
 // Drops the white space at the end of a row or of the file. The blank Braille pattern goes with it,
