@@ -60,6 +60,9 @@ fn from_old_layout(layout: Int) -> Int {
   }
 }
 
+// Returns the position of the line on which the first letter begins.
+fn Header.first_row(self) -> Int { 1 + @comment_lines }
+
 fn Header.rules(self) -> List<Rule> {
   if (@layout & smushing_bit) == 0 { return [] }
   if (@layout & rule_bits) == 0 { return [:overwrite] }
