@@ -47,31 +47,45 @@ pub fn parse(name: Str, file: [u8]) -> Font fails BadFont {
     header.protected_blank(),
   )
   var added = Set<Text>()
-  for drawing in drawings { add_letter(edit font, edit added, header, drawing) }
+  for drawing in drawings {
+    letter = letter_for(drawing.code) else continue
+    rows = drawing.rows(header)
+    spelling = "{letter}"
+    if is_undrawn(letter, rows, header) or would_replace_usual(spelling, added) { continue }
+
+    // A letter that's refused leaves the font as it was, with any earlier drawing of it.
+    font.add(spelling, rows.map(row => row[..])) catch _ { continue }
+    added.add(spelling)
+  }
+
   font
 }
 
-// `added` has the letters so far, as they were spelled.
-fn add_letter(edit font: Font, edit added: Set<Text>, header: Header, drawing: Drawing) {
-  // Code 0 is the font's substitute for missing letters. No text can ask for one outside Unicode.
-  letter = char_of(if drawing.code == 0 { 0xfffd } else { drawing.code }) else return
-
-  rows = drawing.lines.map(line => {
-    without_end_marks(line, header).replace("{header.hardblank}", "{header.protected_blank()}")
-  })
-
-  blanks = [' ', braille_blank, header.hardblank]
-  is_blank = rows.all(row => row.char_list().all(char => blanks.has(char)))
-  if rows.all(row => row.is_empty()) or (is_blank and not letter.is_space()) { return }
-
-  // To a Font, the Kelvin sign is another spelling of K, so it would replace the file's own K.
-  spelling = "{letter}"
-  usual = unicode.nfc(spelling)
-  if usual != spelling and added.has(usual) { return }
-
-  // A letter that's refused leaves the font as it was, with any earlier drawing of it.
-  font.add(spelling, rows.map(row => row[..])) catch _ { return }
-  added.add(spelling)
+// Code 0 is the font's substitute for missing letters. No text can ask for one outside Unicode.
+fn letter_for(code: Int) -> Char? {
+  char_of(if code == 0 { 0xfffd } else { code })
 }
 
 fn char_of(code: Int) -> Char? { Char.of(try u32.of(code)) }
+
+// Returns a letter's rows as `Font.add` takes them.
+fn Drawing.rows(self, header: Header) -> List<Text> {
+  @lines.map(line => {
+    without_end_marks(line, header).replace("{header.hardblank}", "{header.protected_blank()}")
+  })
+}
+
+// A file has to have a place for each of its first letters, and leaves it blank if it lacks one.
+// White space is meant to be blank, so that's only undrawn if its rows are empty.
+fn is_undrawn(letter: Char, rows: [Text], header: Header) -> Bool {
+  if letter.is_space() { return rows.all(row => row.is_empty()) }
+  blanks = [' ', braille_blank, header.hardblank]
+  rows.all(row => row.chars.all(char => blanks.has(char)))
+}
+
+// To a Font, the Kelvin sign is another spelling of K, so it would replace the file's own K.
+// `added` has the letters so far, as they were spelled.
+fn would_replace_usual(spelling: Str, added: Set<Text>) -> Bool {
+  usual = unicode.nfc(spelling)
+  usual != spelling and added.has(usual)
+}
