@@ -20,7 +20,7 @@ pub type Font {
   glyphs: Map<Text, Glyph>,
   substitute: Glyph,
 }
-  claim @substitute.has_strokes() and @substitute.stands_apart
+  claim @substitute.has_strokes() and @substitute.spacing is :apart
   claim @glyphs.has(" ") and every key, _ in @glyphs { is_composed(key) }
 
 // Says why a letter was refused.
@@ -59,7 +59,7 @@ pub fn Font.new(
 ) -> Font {
   claim result.name == name and result.ascent == ascent and result.descent == descent
   claim result.rules == rules and result.protected_blank == protected_blank
-  claim result.glyphs.keys() == [" "] and result.glyphs[" "].stands_apart
+  claim result.glyphs.keys() == [" "] and result.glyphs[" "].spacing is :apart
 
   Font {
     name,
@@ -95,12 +95,7 @@ pub fn Font.add(edit self, letter: Str, rows: [Str]) fails BadLetter {
   claim if succeeds {
     @glyphs.get(unicode.nfc(letter)) is some(glyph)
       and is_written_as(glyph, rows, @protected_blank)
-      and glyph.stands_apart
-        == if is_white_space(letter) {
-          not is_sliding_space(glyph)
-        } else {
-          not glyph.has_strokes()
-        }
+      and glyph.is_spaced_as(is_white_space(letter))
   }
 
   // The font's other letters stay as they were.
@@ -112,19 +107,21 @@ pub fn Font.add(edit self, letter: Str, rows: [Str]) fails BadLetter {
 
   if unicode.grapheme_count(letter) != 1 { fail BadLetter { letter, problem: :not_one_letter } }
   if rows.size != @height() { fail BadLetter { letter, problem: :wrong_height(@height()) } }
-  glyph = read_glyph(rows, @protected_blank) catch problem { fail BadLetter { letter, problem } }
+  glyph = read_glyph(rows, @protected_blank, is_white_space(letter)) catch problem {
+    fail BadLetter { letter, problem }
+  }
 
   key = unicode.nfc(letter)
   proof nfc_is_composed(letter, key)
 
-  @glyphs[key] = if is_white_space(letter) { glyph.as_space() } else { glyph }
+  @glyphs[key] = glyph
   if letter is "\u{fffd}" | "?" { @substitute = @choose_substitute().apart() }
 }
 
-fn read_glyph(rows: [Str], protected_blank: Char) -> Glyph fails LetterProblem {
+fn read_glyph(rows: [Str], protected_blank: Char, is_space: Bool) -> Glyph fails LetterProblem {
   claim succeeds == are_drawable(rows, protected_blank)
   claim if succeeds { is_written_as(result, rows, protected_blank) }
-  claim if succeeds { result.stands_apart == not result.has_strokes() }
+  claim if succeeds { result.is_spaced_as(is_space) }
 
   width = rows.map(row => row.char_count()).max() else 0
   prove every row in rows { chars_of(row).size <= width }
@@ -136,14 +133,14 @@ fn read_glyph(rows: [Str], protected_blank: Char) -> Glyph fails LetterProblem {
 
   prove every y in 0..rows.size { drawn[y].size == width }
   prove (width > 0) == rows.any(row => chars_of(row).size > 0)
-  if Glyph.from_rows(drawn) is some(glyph) {
+  if Glyph.from_rows(drawn, is_space) is some(glyph) {
     proof is_written_if_drawn(glyph, drawn, rows, protected_blank)
     return glyph
   }
 
   prove has_only_spaces(rows, protected_blank)
   gap = drawn.map(row => row.map(_ => Ink.protected))
-  glyph = Glyph.from_rows(gap) else fail :no_columns
+  glyph = Glyph.from_rows(gap, is_space) else fail :no_columns
   proof is_written_if_drawn(glyph, gap, rows, protected_blank)
   glyph
 }

@@ -21,7 +21,7 @@ test "a letter with no strokes is a gap, as wide as its protected blanks or else
   var font = Font.new("small", 2)
   font.add(" ", each(["   ", ""], ["\u{2800} \u{2800}", ""], [" $$ ", "  $$"]))
   glyph = try glyph_for(font, each(" ", "\t", "\u{a0}"))
-  expect glyph.width == 3 and not glyph.stands_apart and not glyph.has_strokes()
+  expect glyph.width == 3 and glyph.spacing is :sliding_space and not glyph.has_strokes()
 }
 
 test "another character that looks blank is a stroke" {
@@ -62,7 +62,7 @@ test "the substitute is U+FFFD, then the question mark, then a column of questio
   expect font.substitute.strips[0].ink == [:stroke('q')]
   font.add("\u{fffd}", ["#", ""])
   font.add("?", ["r", ""])
-  expect font.substitute.strips[0].ink == [:stroke('#')] and font.substitute.stands_apart
+  expect font.substitute.strips[0].ink == [:stroke('#')] and font.substitute.spacing is :apart
 
   // A blank substitute would hide the missing letter.
   font.add("\u{fffd}", ["$", ""])

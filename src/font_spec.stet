@@ -22,11 +22,6 @@ spec fn is_ink_at(ink: Ink, rows: [Str], y: Int, x: Int, protected_blank: Char) 
   stands_for(chars_of(rows[y]).get(x) else ' ', ink, protected_blank)
 }
 
-// White space slides only if it has no strokes, and has a protected blank in every row.
-spec fn is_sliding_space(glyph: Glyph) -> Bool {
-  not glyph.has_strokes() and every strip in glyph.strips { strip.ink.has(:protected) }
-}
-
 // The blank Braille pattern means what a space does, unless it's the protected blank.
 spec fn meaning_of(written: Char, protected_blank: Char) -> Char {
   if written == '\u{2800}' and protected_blank != '\u{2800}' { ' ' } else { written }

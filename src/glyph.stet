@@ -7,12 +7,20 @@ pub type Ink = blank | protected | stroke(Stroke)
 // One row of a glyph, without the plain blanks at its ends. A row that has nothing else is empty.
 pub data Strip { indent: Size, ink: List<Ink> }
 
+// Which of a glyph's neighbors may share a column with it.
+pub type Spacing =
+  // Any may.
+  | ordinary
+  // Those whose fonts are no higher and no deeper than its own may.
+  | sliding_space
+  // None may, however tall or low they are.
+  | apart
+
 pub type Glyph {
   pub readonly strips: List<Strip>,
   // The columns from the glyph's leftmost stroke or protected blank to its rightmost.
   pub readonly width: Size,
-  // If this is true, neighbors share no column with the glyph, however tall or low they are.
-  pub readonly stands_apart: Bool,
+  pub readonly spacing: Spacing,
 } where width >= 1
   claim every strip in @strips {
     strip.indent + strip.ink.size <= @width and strip.is_trimmed()
@@ -24,14 +32,18 @@ pub type Glyph {
     strip.ink.size > 0 and strip.indent + strip.ink.size == @width
   }
 
+  // The spacing never disagrees with the ink.
+  claim if @spacing is not :apart { (@spacing is :ordinary) == @has_strokes() }
+
 // Makes a glyph from its rows, top first, which may differ in length. Returns none if they have
-// only plain blanks, since such a glyph would vanish between its neighbors.
-pub fn Glyph.from_rows(rows: [List<Ink>]) -> Glyph? {
+// only plain blanks, since such a glyph would vanish between its neighbors. `is_space` says
+// whether it draws white space of any kind.
+pub fn Glyph.from_rows(rows: [List<Ink>], is_space: Bool = false) -> Glyph? {
   claim (result is none) == rows.all(row => row.all(ink => ink is :blank))
   claim if result is some(glyph) { glyph.is_drawn_as(rows) }
   claim if result is some(glyph) {
     glyph.has_strokes() == rows.any(row => row.any(ink => ink is :stroke(_)))
-      and glyph.stands_apart == not glyph.has_strokes()
+      and glyph.is_spaced_as(is_space)
   }
 
   margin = try rows.filter_map(row => row.find_where(ink => ink is not :blank)).min()
@@ -63,9 +75,19 @@ pub fn Glyph.from_rows(rows: [List<Ink>]) -> Glyph? {
     strips.push(strip)
   }
 
-  // A glyph with no strokes is a gap, which would close if its neighbors could reach over it.
-  stands_apart = not rows.any(row => row.any(ink => ink is :stroke(_)))
-  Glyph { strips, width, stands_apart }
+  has_strokes = rows.any(row => row.any(ink => ink is :stroke(_)))
+  has_empty_row = strips.any(strip => strip.ink.is_empty())
+  Glyph { strips, width, spacing: spacing_of(is_space, has_strokes, has_empty_row) }
+}
+
+table spacing_of(is_space: Bool, has_strokes: Bool, has_empty_row: Bool) -> Spacing {
+  false | true  | _     => :ordinary
+  // A blank letter is a gap, which would close if its neighbors could reach over it.
+  false | false | _     => :apart
+  // A protected blank in every row keeps the neighbors from meeting.
+  true  | false | false => :sliding_space
+  // They could meet across any other space, or merge its strokes away.
+  true  | _     | _     => :apart
 }
 
 fn trimmed(row: [Ink]) -> Strip {
@@ -79,12 +101,14 @@ pub fn Glyph.has_strokes(self) -> Bool {
 }
 
 // Returns the same shape, made to stand apart from its neighbors.
-pub fn Glyph.apart(self) -> Glyph { Glyph { ..self, stands_apart: true } }
+pub fn Glyph.apart(self) -> Glyph { Glyph { ..self, spacing: :apart } }
 
-// Returns the same shape as white space. It slides only if it has a protected blank in every row
-// and no strokes, since otherwise its neighbors could meet across it, or merge it away.
-pub fn Glyph.as_space(self) -> Glyph {
-  Glyph { ..self, stands_apart: @has_strokes() or @strips.any(strip => strip.ink.is_empty()) }
+// White space slides only if it has no strokes, and has a protected blank in every row. Any other
+// glyph slides only if it has strokes.
+pub spec fn Glyph.is_spaced_as(self, is_space: Bool) -> Bool {
+  guards_every_row = every strip in @strips { strip.ink.has(:protected) }
+  (@spacing is :sliding_space) == (is_space and not @has_strokes() and guards_every_row)
+    and (@spacing is :ordinary) == (not is_space and @has_strokes())
 }
 
 pub spec fn Strip.ink_at(self, x: Int) -> Ink {

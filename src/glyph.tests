@@ -5,7 +5,7 @@ test "plain blanks around a glyph are left out, and those inside it are kept" {
     [:blank, :stroke('b')],
   ])
 
-  expect glyph.width == 4 and not glyph.stands_apart
+  expect glyph.width == 4 and glyph.spacing is :ordinary
   expect glyph.strips == [
     Strip { indent: 1, ink: [:stroke('a'), :blank, :protected] },
     Strip { indent: 0, ink: [] },
@@ -14,7 +14,18 @@ test "plain blanks around a glyph are left out, and those inside it are kept" {
 }
 
 expect Glyph.from_rows([[:blank], []]) is none
-expect Glyph.from_rows([[:protected]])?.stands_apart == true
+
+fn spacing(rows: [List<Ink>], is_space: Bool) -> Spacing? {
+  Glyph.from_rows(rows, is_space)?.spacing
+}
+
+test spacing {
+  [[:stroke('a')], []], false          => :ordinary
+  [[:protected]], false                => :apart
+  [[:protected], [:protected]], true   => :sliding_space
+  [[:protected], [:blank]], true       => :apart
+  [[:protected], [:stroke('.')]], true => :apart
+}
 
 test "a glyph keeps all of its ink in place" (rows: List<List<Ink>>) {
   var drawn = List<(Int, Int, Ink)>(), kept = List<(Int, Int, Ink)>()

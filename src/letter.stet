@@ -72,7 +72,7 @@ pub spec fn Letter.is_drawn_in(self, font: Font) -> Bool {
     none => @kind is :missing
       and identical(@glyph, substitute_in(font))
       and @glyph.has_strokes()
-      and @glyph.stands_apart
+      and @glyph.spacing is :apart
   }
 }
 

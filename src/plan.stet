@@ -89,7 +89,7 @@ pub spec fn is_in_order(previous: Letter, previous_column: Int, next: Letter, co
 // A letter that stands apart admits no neighbor. Any other that has no strokes is a space that
 // slides, and admits one whose font is no higher and no deeper than its own.
 spec fn admits(letter: Letter, neighbor: Letter) -> Bool {
-  not letter.glyph.stands_apart
+  letter.glyph.spacing is not :apart
     and (letter.glyph.has_strokes()
       or (neighbor.font.ascent <= letter.font.ascent
         and neighbor.font.descent <= letter.font.descent))
