@@ -10,10 +10,10 @@ part lettering_board, lettering_laws, lettering_spec
 
 import ./src/banner
 import ./src/board { Block }
-import ./src/column
+import ./src/column { BoardLetters, EntryLetters, FieldLetters }
 import ./src/font
 import ./src/letter {
-  Letter, letters_of, lists_missing, missing_among, split_into_letters, without_invisible,
+  Letter, letters_of_span, lists_missing, missing_among, split_into_letters, without_invisible,
 }
 import ./src/line { Line, plans_in }
 import ./src/plan { Plan, are_all_seen, columns_of }
@@ -88,17 +88,17 @@ pub fn render<Style: Owned + Copy>(
   // only by a rule, no letter is merged away, and `missing` lists just the letters that are drawn
   // with a substitute.
   claim if succeeds {
-    is_banner_of(result, letters_for(spans, fonts, result.choice), spans, layout)
+    is_banner_of(result, letters_of_text(spans, fonts, result.choice), spans, layout)
   }
 
   // The fonts that were used fit, and none that were preferred to them do.
   claim if succeeds {
     is_choice(result.choice, spans, fonts)
-      and fits(letters_for(spans, fonts, result.choice), layout)
+      and fits(letters_of_text(spans, fonts, result.choice), layout)
   }
 
   claim if succeeds {
-    every earlier in 0..result.choice { not fits(letters_for(spans, fonts, earlier), layout) }
+    every earlier in 0..result.choice { not fits(letters_of_text(spans, fonts, earlier), layout) }
   }
 
   // It fails only if a span has no font, or if no choice fits. The reason is true of the last one.
@@ -107,9 +107,9 @@ pub fn render<Style: Owned + Copy>(
   claim if not lacks_font and fails reason {
     every choice: Size {
       if is_choice(choice, spans, fonts) {
-        not fits(letters_for(spans, fonts, choice), layout)
+        not fits(letters_of_text(spans, fonts, choice), layout)
           and (is_choice(choice + 1, spans, fonts)
-            or is_true_of(reason, letters_for(spans, fonts, choice), layout))
+            or is_true_of(reason, letters_of_text(spans, fonts, choice), layout))
       }
     }
   }
@@ -137,7 +137,7 @@ fn render_choice<Style: Owned + Copy>(
   choice: Size,
   layout: Layout,
 ) -> Banner<Style> fails NoFit {
-  spec chosen = letters_for(spans, fonts, choice)
+  spec chosen = letters_of_text(spans, fonts, choice)
 
   claim succeeds == fits(chosen, layout)
   claim if fails reason { is_true_of(reason, chosen, layout) }
@@ -146,7 +146,7 @@ fn render_choice<Style: Owned + Copy>(
     result.choice == choice and is_banner_of(result, chosen, spans, layout)
   }
 
-  letters = letters_for(spans, fonts, choice)
+  letters = letters_of_text(spans, fonts, choice)
   lines = wrap.lines_of(letters, layout.width, layout.wrap) else fail :too_wide
   height = lines.sum(line => line.canvas.rows.size)
   proof heights_add_up(lines)
@@ -156,8 +156,12 @@ fn render_choice<Style: Owned + Copy>(
   Banner { rows, choice, missing: missing_among(letters) }
 }
 
-// Returns the letters of all the spans, each in its span's font for this choice.
-fn letters_for<Style: Owned>(spans: [Span<Style>], fonts: [Font], choice: Size) -> List<Letter> {
+// Returns the letters of a banner's or a field's spans, each in its span's font for this choice.
+fn letters_of_text<Style: Owned>(
+  spans: [Span<Style>],
+  fonts: [Font],
+  choice: Size,
+) -> List<Letter> {
   claim every at, span in spans {
     result.filter(letter => letter.span == at).map(letter => letter.text[..])
       == split_into_letters(without_invisible(span.text))
@@ -180,7 +184,7 @@ fn letters_for<Style: Owned>(spans: [Span<Style>], fonts: [Font], choice: Size) 
     }
 
     preferred = span.preferred(fonts)
-    letters.append(letters_of(span.text, preferred[min(choice, preferred.size - 1)], at))
+    letters.append(letters_of_span(span.text, preferred[min(choice, preferred.size - 1)], at))
   }
 
   letters

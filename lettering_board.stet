@@ -47,7 +47,7 @@ pub fn render_board<Style: Owned + Copy>(
 
   // Each field is drawn inside its own column as a banner would be, and there's no other ink.
   claim if succeeds {
-    letters = letters_in(entries, fonts, result.banner.choice)
+    letters = letters_of_board(entries, fonts, result.banner.choice)
     is_board_of(
       result,
       arrange(entries, letters, columns, layout),
@@ -62,7 +62,10 @@ pub fn render_board<Style: Owned + Copy>(
   claim if succeeds { is_choice(result.banner.choice, spans_in(entries), fonts) }
   claim if succeeds {
     every earlier in 0..result.banner.choice {
-      not board_fits(arrange(entries, letters_in(entries, fonts, earlier), columns, layout), layout)
+      not board_fits(
+        arrange(entries, letters_of_board(entries, fonts, earlier), columns, layout),
+        layout,
+      )
     }
   }
 
@@ -76,7 +79,7 @@ pub fn render_board<Style: Owned + Copy>(
   claim if not lacks_font and fails NoFit(reason) {
     every choice: Size {
       if is_choice(choice, spans_in(entries), fonts) {
-        arranged = arrange(entries, letters_in(entries, fonts, choice), columns, layout)
+        arranged = arrange(entries, letters_of_board(entries, fonts, choice), columns, layout)
         not board_fits(arranged, layout)
           and (is_choice(choice + 1, spans_in(entries), fonts)
             or is_true_of_board(reason, arranged, layout))
@@ -117,7 +120,7 @@ fn render_board_choice<Style: Owned + Copy>(
   choice: Size,
   layout: BoardLayout,
 ) -> Board<Style> fails NoFit {
-  spec chosen = letters_in(entries, fonts, choice)
+  spec chosen = letters_of_board(entries, fonts, choice)
   spec arranged = arrange(entries, chosen, columns, layout)
 
   claim succeeds == board_fits(arranged, layout)
@@ -132,7 +135,7 @@ fn render_board_choice<Style: Owned + Copy>(
       and is_board_of(result, arranged, chosen, entries, columns, layout)
   }
 
-  letters = letters_in(entries, fonts, choice)
+  letters = letters_of_board(entries, fonts, choice)
   Arrangement { places, blocks } = arrange(entries, letters, columns, layout) else fail :too_wide
   height = board.height_of(blocks, layout.entry_gap)
   if layout.height is some(max_height) and height > max_height { fail :too_tall(height) }
@@ -143,20 +146,20 @@ fn render_board_choice<Style: Owned + Copy>(
 }
 
 // Returns the letters of each field of each entry, in their spans' fonts for this choice.
-fn letters_in<Style: Owned>(
+fn letters_of_board<Style: Owned>(
   entries: [Entry<Style>],
   fonts: [Font],
   choice: Size,
-) -> List<List<List<Letter>>> {
+) -> BoardLetters {
   claim result.size == entries.size and every down, entry in entries {
     result[down].size == entry.size and every across, field in entry {
-      identical(result[down][across], letters_for(field, fonts, choice))
+      identical(result[down][across], letters_of_text(field, fonts, choice))
     }
   }
 
-  var letters = List<List<List<Letter>>>()
+  var letters = BoardLetters()
   for entry in entries {
-    letters.push(entry.map(field => letters_for(field, fonts, choice)))
+    letters.push(entry.map(field => letters_of_text(field, fonts, choice)))
   }
 
   letters
@@ -168,7 +171,7 @@ data Arrangement<Style: Owned> { places: List<Place>, blocks: List<List<Block<St
 // Returns none if the board is too wide.
 fn arrange<Style: Owned + Copy>(
   entries: [Entry<Style>],
-  letters: [List<List<Letter>>],
+  letters: [EntryLetters],
   columns: [Column],
   layout: BoardLayout,
 ) -> Arrangement<Style>? {
@@ -193,7 +196,7 @@ fn arrange<Style: Owned + Copy>(
 
 fn blocks_of<Style: Owned + Copy>(
   entry: [Field<Style>],
-  letters: [List<Letter>],
+  letters: [FieldLetters],
   columns: [Column],
   places: [Place],
 ) -> List<Block<Style>> {

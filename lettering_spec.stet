@@ -48,7 +48,7 @@ spec fn is_choice<Style: Owned>(choice: Int, spans: [Span<Style>], fonts: [Font]
 spec fn is_board_of<Style: Owned + Copy>(
   found: Board<Style>,
   arranged: Arrangement<Style>?,
-  letters: [List<List<Letter>>],
+  letters: [EntryLetters],
   entries: [Entry<Style>],
   columns: [Column],
   layout: BoardLayout,
@@ -65,7 +65,7 @@ spec fn is_board_of<Style: Owned + Copy>(
 
 spec fn Arrangement.is_of<Style: Owned + Copy>(
   self,
-  letters: [List<List<Letter>>],
+  letters: [EntryLetters],
   entries: [Entry<Style>],
   columns: [Column],
   layout: BoardLayout,
@@ -81,7 +81,7 @@ spec fn Arrangement.is_of<Style: Owned + Copy>(
 spec fn are_blocks_of<Style: Owned + Copy>(
   blocks: [Block<Style>],
   entry: [Field<Style>],
-  letters: [List<Letter>],
+  letters: [FieldLetters],
   columns: [Column],
   places: [Place],
 ) -> Bool {

@@ -18,7 +18,8 @@ pub data Run<Style: Owned> { text: Text, style: Style? }
 pub data Banner<Style: Owned> {
   // Rows aren't padded on the right, so each ends at its last stroke or protected blank.
   rows: List<List<Cell<Style>>>,
-  // Which of the preferred fonts was used, counting from 0.
+  // Which try fit, counting from 0. Each try moves every span on to its next font, so this may be
+  // past the end of the banner's fonts if a span has more of its own.
   choice: Size,
   // The letters that were drawn with a substitute.
   missing: List<Missing>,
@@ -90,12 +91,11 @@ pub fn paint<Style: Owned + Copy>(
 pub fn line_margin(line: Line, width: Size, align: Align, indent: Size) -> Size {
   spare_columns = width - line.width
   if align is :left and line.is_continued { return min(indent, spare_columns) }
-  align.indent(spare_columns)
+  align.margin(spare_columns)
 }
 
-// Returns the margin that the alignment alone calls for. It has nothing to do with a layout's
-// `indent`, but keeps its name because programs that import the package can call it.
-pub fn Align.indent(self, spare_columns: Size) -> Size {
+// Returns the margin that the alignment alone calls for.
+pub fn Align.margin(self, spare_columns: Size) -> Size {
   match self {
     :left => 0
     :center => spare_columns / 2

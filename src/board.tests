@@ -1,13 +1,14 @@
 import ./banner { Banner }
 import ./font { Font }
-import ./letter { letters_of }
+import ./letter { letters_of_span }
 
 // Shows the rows of three columns of three cells, with a dot for a blank. The font has no letters,
 // so each is a column of question marks. In the middle column it's a row higher, and a row deeper.
 fn painted(texts: [List<Text>], align: Align, gap: Size) -> Text {
   fonts = [Font.new("low", 1), Font.new("high", 2, descent: 1)]
-  letters =
-    texts.map(entry => List.filled_by(entry.size, at => letters_of(entry[at], fonts[at % 2], 0)))
+  letters = texts.map(
+    entry => List.filled_by(entry.size, at => letters_of_span(entry[at], fonts[at % 2], 0))
+  )
   entries = letters.map(entry => List.filled_by(entry.size, at => {
     Block.new(entry[at], [()], Column { align }, Place { start: 4 * at, width: 3 })
   }))

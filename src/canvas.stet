@@ -51,7 +51,7 @@ pub fn Canvas.closest_column(self, letters: [Letter], at: Size, limit: Size) -> 
     if strip.ink.is_empty() { continue }
     row = @row(y - letters[at].font.ascent)
     overlap = if merge_of(row, strip, letters, at) is none { 0 } else { 1 }
-    column = max(column, row.size - overlap - strip.indent)
+    column = max(column, row.size - overlap - strip.offset)
   }
 
   column
@@ -81,7 +81,7 @@ fn merge_of(row: [Mark], strip: Strip, letters: [Letter], at: Size) -> Merge? {
 pub fn Canvas.merges_with(self, letters: [Letter], at: Size, column: Size, y: Size) -> Size? {
   strip = letters[at].glyph.strips[y]
   if strip.ink.is_empty() { return none }
-  mark = try @row(y - letters[at].font.ascent).get(column + strip.indent)
+  mark = try @row(y - letters[at].font.ascent).get(column + strip.offset)
   if mark is :stroke(earlier, _) { earlier } else { none }
 }
 
@@ -94,7 +94,7 @@ pub fn Canvas.preview(self, letters: [Letter], at: Size, column: Size, level: In
   row = @row(level)
   mark = row.get(x) else :blank
   strip = letters[at].glyph.strips.get(letters[at].font.ascent + level) else return mark
-  ink = strip.ink.get(x - column - strip.indent) else return mark
+  ink = strip.ink.get(x - column - strip.offset) else return mark
   if x >= row.size { return mark_of(ink, at) }
   :merged(merge_of(row, strip, letters, at) else panic("the letter slid too far"))
 }
@@ -162,10 +162,10 @@ pub fn Canvas.draw(edit self, letters: [Letter], at: Size, column: Size) {
 fn draw_strip(edit row: List<Mark>, strip: Strip, letters: [Letter], at: Size, column: Size) {
   proved require is_clear(row, strip, letters, at, column)
 
-  claim row.size == column + strip.indent + strip.ink.size
+  claim row.size == column + strip.offset + strip.ink.size
   claim is_strip_drawn(old row, strip, row, letters, at, column)
 
-  start = column + strip.indent
+  start = column + strip.offset
   if start < row.size {
     row[start] = :merged(merge_of(row, strip, letters, at) else panic("the letter slid too far"))
   }

@@ -18,13 +18,13 @@ spec fn Canvas.has_room_in_row(self, letters: [Letter], at: Size, y: Int, column
 
 spec fn is_clear(row: [Mark], strip: Strip, letters: [Letter], at: Size, column: Int) -> Bool {
   strip.ink.is_empty()
-    or column + strip.indent >= row.size
-    or (column + strip.indent == row.size - 1 and may_merge(row, strip, letters, at))
+    or column + strip.offset >= row.size
+    or (column + strip.offset == row.size - 1 and may_merge(row, strip, letters, at))
 }
 
 spec fn may_merge(row: [Mark], strip: Strip, letters: [Letter], at: Size) -> Bool {
   :stroke(owner, left) = mark_in(row, row.size - 1) else return false
-  :stroke(right) = strip.ink_at(strip.indent) else return false
+  :stroke(right) = strip.ink_at(strip.offset) else return false
   owner < letters.size
     and at < letters.size
     and rules.merge(letters[owner].font.rules, left, right) is some(merged)

@@ -17,11 +17,16 @@ pub data Column {
 // Where a column is. `start` is its first cell in every row, counting from 0.
 pub data Place { start: Size, width: Size }
 
+// A board's letters, by entry and then by field.
+pub type BoardLetters = List<EntryLetters>
+pub type EntryLetters = List<FieldLetters>
+pub type FieldLetters = List<Letter>
+
 // A column starts `most` cells wide, and may narrow to `least`.
 pub data Range { least: Size, most: Size } where least <= most
 
-// Returns each column's range. An entry has the letters of each of its fields.
-pub fn ranges_of(entries: [List<List<Letter>>], columns: [Column]) -> List<Range> {
+// Returns each column's range.
+pub fn ranges_of(entries: [EntryLetters], columns: [Column]) -> List<Range> {
   claim are_ranges_of(result, entries, columns)
 
   var ranges = columns.map(column => Range { least: column.least_width, most: column.least_width })
@@ -55,7 +60,7 @@ pub fn places_of(ranges: [Range], gap: Size, width: Size, align: Align) -> List<
 
   room = try Size.of(width - i128(gap) * max(ranges.size - 1, 0))
   widths = try widths_within(ranges, room)
-  var places = List<Place>(), start: Int = align.indent(room - widths.sum())
+  var places = List<Place>(), start: Int = align.margin(room - widths.sum())
   spec margin = start
   for at, column_width in widths {
     invariant places.map(place => place.width) == widths[..at]

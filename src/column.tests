@@ -1,10 +1,10 @@
 import ./font { Font }
-import ./letter { letters_of }
+import ./letter { letters_of_span }
 
 test "a column's range covers its least width and each of its fields" {
   font = Font.new("test", 1)
   texts: List<List<Text>> = [["a bcd", "a bcd", "a bcd", "a bcd"], [], ["ef gh ", "ef gh"]]
-  entries = texts.map(entry => entry.map(text => letters_of(text, font, 0)))
+  entries = texts.map(entry => entry.map(text => letters_of_span(text, font, 0)))
   columns = [
     Column {},
     Column { wrap: :nowhere },

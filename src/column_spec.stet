@@ -5,40 +5,31 @@ pub spec fn Place.end(self) -> Int { @start + @width }
 pub spec fn Place.has(self, x: Int) -> Bool { @start <= x < @end() }
 
 // Says whether each column starts as wide as its widest line or its least width, and no wider.
-pub spec fn are_ranges_of(
-  ranges: [Range],
-  entries: [List<List<Letter>>],
-  columns: [Column],
-) -> Bool {
+pub spec fn are_ranges_of(ranges: [Range], entries: [EntryLetters], columns: [Column]) -> Bool {
   ranges.size == columns.size and every at, range in ranges {
     is_called_for(range, entries, at, columns[at]) and holds_fields(range.most, entries, at)
   }
 }
 
 // Each end of a range is the column's least width, or else some field calls for that much.
-spec fn is_called_for(
-  range: Range,
-  entries: [List<List<Letter>>],
-  at: Size,
-  column: Column,
-) -> Bool {
+spec fn is_called_for(range: Range, entries: [EntryLetters], at: Size, column: Column) -> Bool {
   range.least >= column.least_width
     and (range.least == column.least_width
       or has_too_wide_field(entries, at, range.least - 1, column.wrap))
     and (range.most == column.least_width or has_line_as_wide(entries, at, range.most))
 }
 
-spec fn has_too_wide_field(entries: [List<List<Letter>>], at: Size, width: Int, how: Wrap) -> Bool {
+spec fn has_too_wide_field(entries: [EntryLetters], at: Size, width: Int, how: Wrap) -> Bool {
   any entry in entries { at < entry.size and wrap.is_too_wide(entry[at], width, how) }
 }
 
-spec fn has_line_as_wide(entries: [List<List<Letter>>], at: Size, width: Int) -> Bool {
+spec fn has_line_as_wide(entries: [EntryLetters], at: Size, width: Int) -> Bool {
   any entry in entries {
     at < entry.size and wrap.has_paragraph_as_wide(entry[at], width)
   }
 }
 
-spec fn holds_fields(width: Int, entries: [List<List<Letter>>], at: Size) -> Bool {
+spec fn holds_fields(width: Int, entries: [EntryLetters], at: Size) -> Bool {
   every entry in entries {
     at >= entry.size or wrap.holds_every_paragraph(entry[at], width)
   }

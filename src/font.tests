@@ -1,6 +1,6 @@
 import ./glyph { Strip }
 
-fn strip(indent: Size, take ink: List<Ink>) -> Strip { Strip { indent, ink } }
+fn strip(offset: Size, take ink: List<Ink>) -> Strip { Strip { offset, ink } }
 
 test "a letter is read into strokes, blanks and protected blanks" {
   var font = Font.new("small", 1, descent: 1, protected_blank: '~')

@@ -5,7 +5,8 @@ import ./rules { Stroke }
 pub type Ink = blank | protected | stroke(Stroke)
 
 // One row of a glyph, without the plain blanks at its ends. A row that has nothing else is empty.
-pub data Strip { indent: Size, ink: List<Ink> }
+// `offset` is the column of the glyph in which its ink begins.
+pub data Strip { offset: Size, ink: List<Ink> }
 
 // Which of a glyph's neighbors may share a column with it.
 pub type Spacing =
@@ -23,13 +24,13 @@ pub type Glyph {
   pub readonly spacing: Spacing,
 } where width >= 1
   claim every strip in @strips {
-    strip.indent + strip.ink.size <= @width and strip.is_trimmed()
+    strip.offset + strip.ink.size <= @width and strip.is_trimmed()
   }
 
   // Its first and last columns both have ink, so it takes no more room than it needs.
-  claim any strip in @strips { strip.ink.size > 0 and strip.indent == 0 }
+  claim any strip in @strips { strip.ink.size > 0 and strip.offset == 0 }
   claim any strip in @strips {
-    strip.ink.size > 0 and strip.indent + strip.ink.size == @width
+    strip.ink.size > 0 and strip.offset + strip.ink.size == @width
   }
 
   // The spacing never disagrees with the ink.
@@ -57,21 +58,21 @@ pub fn Glyph.from_rows(rows: [List<Ink>], is_space: Bool = false) -> Glyph? {
     invariant strips.size == done
     invariant every y in 0..done { strips[y].is_drawn_as(rows[y], margin) }
     invariant every strip in strips {
-      strip.indent + strip.ink.size <= width and strip.is_trimmed()
+      strip.offset + strip.ink.size <= width and strip.is_trimmed()
     }
 
     invariant width == 0 or any strip in strips {
-      strip.ink.size > 0 and strip.indent + strip.ink.size == width
+      strip.ink.size > 0 and strip.offset + strip.ink.size == width
     }
 
     invariant every y in 0..done {
       if margin < rows[y].size and rows[y][margin] is not :blank {
-        strips[y].ink.size > 0 and strips[y].indent == 0
+        strips[y].ink.size > 0 and strips[y].offset == 0
       }
     }
 
     strip = trimmed(row[min(margin, row.size)..])
-    width = max(width, strip.indent + strip.ink.size)
+    width = max(width, strip.offset + strip.ink.size)
     strips.push(strip)
   }
 
@@ -91,9 +92,9 @@ table spacing_of(is_space: Bool, has_strokes: Bool, has_empty_row: Bool) -> Spac
 }
 
 fn trimmed(row: [Ink]) -> Strip {
-  first = row.find_where(ink => ink is not :blank) else return Strip { indent: 0, ink: [] }
+  first = row.find_where(ink => ink is not :blank) else return Strip { offset: 0, ink: [] }
   last = row.find_last_where(ink => ink is not :blank) else panic("the row has ink")
-  Strip { indent: first, ink: copy row[first..last + 1] }
+  Strip { offset: first, ink: copy row[first..last + 1] }
 }
 
 pub fn Glyph.has_strokes(self) -> Bool {
@@ -112,7 +113,7 @@ pub spec fn Glyph.is_spaced_as(self, is_space: Bool) -> Bool {
 }
 
 pub spec fn Strip.ink_at(self, x: Int) -> Ink {
-  if @indent <= x < @indent + @ink.size { @ink[x - @indent] } else { :blank }
+  if @offset <= x < @offset + @ink.size { @ink[x - @offset] } else { :blank }
 }
 
 spec fn Strip.is_trimmed(self) -> Bool {

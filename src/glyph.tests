@@ -7,9 +7,9 @@ test "plain blanks around a glyph are left out, and those inside it are kept" {
 
   expect glyph.width == 4 and glyph.spacing is :ordinary
   expect glyph.strips == [
-    Strip { indent: 1, ink: [:stroke('a'), :blank, :protected] },
-    Strip { indent: 0, ink: [] },
-    Strip { indent: 0, ink: [:stroke('b')] },
+    Strip { offset: 1, ink: [:stroke('a'), :blank, :protected] },
+    Strip { offset: 0, ink: [] },
+    Strip { offset: 0, ink: [:stroke('b')] },
   ]
 }
 
@@ -43,7 +43,7 @@ test "a glyph keeps all of its ink in place" (rows: List<List<Ink>>) {
   margin = try drawn.map(cell => cell.0).min()
   for y, strip in glyph.strips {
     for x, ink in strip.ink {
-      if ink is not :blank { kept.push((margin + strip.indent + x, y, ink)) }
+      if ink is not :blank { kept.push((margin + strip.offset + x, y, ink)) }
     }
   }
 

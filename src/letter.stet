@@ -14,7 +14,8 @@ pub data Letter { text: Text, kind: Kind, glyph: read Glyph, font: read Font, sp
 // in normal form C, so both spellings of an accented letter make one entry.
 pub data Missing { letter: Text, font: Text }
 
-pub fn letters_of(text: Str, font: Font, span: Size) -> List<Letter> {
+// Returns the letters of one span's text. `span` is that span's position.
+pub fn letters_of_span(text: Str, font: Font, span: Size) -> List<Letter> {
   claim result.map(letter => letter.text[..]) == split_into_letters(without_invisible(text))
   claim every letter in result { letter.is_drawn_in(font) and letter.span == span }
 

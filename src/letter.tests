@@ -1,7 +1,7 @@
 fn kinds(text: Str) -> Text {
   var font = Font.new("small", 1)
   font.add("a", ["A"])
-  letters_of(text, font, 0).map(letter => letter.kind.name).join(" ")
+  letters_of_span(text, font, 0).map(letter => letter.kind.name).join(" ")
 }
 
 test kinds {
@@ -20,7 +20,7 @@ test kinds {
 test "a missing letter is listed once for each font" {
   big = Font.new("big", 3)
   small = Font.new("small", 1)
-  expect missing_among(letters_of("yx y", big, 0) + letters_of("x", small, 1)) == [
+  expect missing_among(letters_of_span("yx y", big, 0) + letters_of_span("x", small, 1)) == [
     Missing { letter: "y", font: "big" },
     Missing { letter: "x", font: "big" },
     Missing { letter: "x", font: "small" },
@@ -29,7 +29,7 @@ test "a missing letter is listed once for each font" {
 
 test "both spellings of a missing letter are listed as one" {
   font = Font.new("small", 1)
-  expect missing_among(letters_of("e\u{301}\u{e9}", font, 0))
+  expect missing_among(letters_of_span("e\u{301}\u{e9}", font, 0))
     == [Missing { letter: "\u{e9}", font: "small" }]
 }
 

@@ -133,7 +133,7 @@ fn stays_seen(
       }
     }
 
-    for x in strip.indent..strip.indent + strip.ink.size {
+    for x in strip.offset..strip.offset + strip.ink.size {
       invariant every done in 0..x {
         not plan.is_seen_in(drawn, placed, seen, y - ascent, start + done)
       }

@@ -1,4 +1,4 @@
-import ./letter { letters_of }
+import ./letter { letters_of_span }
 import ./rules { Rule }
 
 // Makes a font from each letter's rows, which are separated by commas.
@@ -40,7 +40,7 @@ fn sample_font(rules: [Rule]) -> Font {
 
 fn drawn(rules: [Rule], text: Str) -> Text {
   font = sample_font(rules)
-  Line.fill(letters_of(text, font, 0), 80).picture()
+  Line.fill(letters_of_span(text, font, 0), 80).picture()
 }
 
 test drawn {
@@ -71,29 +71,30 @@ test drawn {
 
 test "a merged cell takes no third stroke" {
   font = font_of(2, 0, [:equal], [("a", "--+,"), ("b", " +,b b"), ("c", "+cc,")])
-  expect Line.fill(letters_of("abc", font, 0), 80).picture() == "--++cc, b b"
+  expect Line.fill(letters_of_span("abc", font, 0), 80).picture() == "--++cc, b b"
 }
 
 test "a merged cell belongs to the letter whose stroke shows, or else to the later one" {
   (left, right, owner) = each(("a|", "_b", 0), ("a_", "|b", 1), ("a|", "|b", 1), ("a>", "<b", 1))
   font = font_of(1, 0, rules.classic, [("a", left), ("b", right)])
-  expect Line.fill(letters_of("ab", font, 0), 80).canvas.rows[0][1] is :merged(merge)
+  expect Line.fill(letters_of_span("ab", font, 0), 80).canvas.rows[0][1] is :merged(merge)
     and merge.owner == owner
 }
 
 test "fonts share a baseline, in any order" {
   tall = font_of(3, 0, [], [("I", "I,I,I")])
   deep = font_of(1, 2, [], [("j", "j,j,/")])
-  expect Line.fill(letters_of("I", tall, 0) + letters_of("j", deep, 0), 9).picture()
+  expect Line.fill(letters_of_span("I", tall, 0) + letters_of_span("j", deep, 0), 9).picture()
     == "I,I,Ij, j, /"
-  expect Line.fill(letters_of("j", deep, 0) + letters_of("I", tall, 0), 9).picture()
+  expect Line.fill(letters_of_span("j", deep, 0) + letters_of_span("I", tall, 0), 9).picture()
     == " I, I,jI,j,/"
 }
 
 test "tall letters don't reach over a low font's space" {
   tall = sample_font([:equal])
   low = font_of(1, 0, [], [])
-  letters = letters_of("T", tall, 0) + letters_of(" ", low, 0) + letters_of("T", tall, 0)
+  letters =
+    letters_of_span("T", tall, 0) + letters_of_span(" ", low, 0) + letters_of_span("T", tall, 0)
   expect Line.fill(letters, 80).picture() == "--- ---, | $ |"
 }
 
@@ -106,12 +107,14 @@ test "strokes of two fonts merge only if both fonts' rules agree" {
   )
 
   second = sample_font(rules)
-  expect Line.fill(letters_of("H", first, 0) + letters_of("H", second, 0), 80).picture() == expected
-  expect Line.fill(letters_of("H", second, 0) + letters_of("H", first, 0), 80).picture() == expected
+  expect Line.fill(letters_of_span("H", first, 0) + letters_of_span("H", second, 0), 80).picture()
+    == expected
+  expect Line.fill(letters_of_span("H", second, 0) + letters_of_span("H", first, 0), 80).picture()
+    == expected
 }
 
 test "a line stops at the first letter that doesn't fit" {
   font = sample_font([:equal])
   (width, count) = each((0, 0), (2, 0), (3, 1), (4, 1), (5, 2), (6, 3))
-  expect Line.fill(letters_of("HHl", font, 0), width).letters.size == count
+  expect Line.fill(letters_of_span("HHl", font, 0), width).letters.size == count
 }

@@ -363,7 +363,7 @@ proof fn lone_letter_hides_none(canvas: Canvas, letters: [Letter], columns: [Siz
   if next.glyph.strips.find_where(strip => strip.ink.any(ink => ink is :stroke(_))) is some(y)
       and next.glyph.strips[y].ink.find_where(ink => ink is :stroke(_)) is some(offset) {
     level = y - next.font.ascent
-    x = next.glyph.strips[y].indent + offset
+    x = next.glyph.strips[y].offset + offset
     prove canvas.mark(level, column + x) is :blank
     prove accounts_for_all_ink(:blank, letters, columns, level, column + x)
     prove plan.is_seen_in(letters[..at + 1], columns + [column], at, level, column + x)

@@ -1,5 +1,5 @@
 import ./font { Font }
-import ./letter { letters_of }
+import ./letter { letters_of_span }
 
 // Letters and spaces are one column wide, except for W, which is three and merges with another W,
 // and a tab, which is four.
@@ -13,7 +13,7 @@ fn test_font() -> Font {
 // Returns the text of each line in brackets.
 fn wrapped(text: Str, max_width: Size, wrap: Wrap) -> Text {
   font = test_font()
-  lines = lines_of(letters_of(text, font, 0), max_width, wrap) else return "too wide"
+  lines = lines_of(letters_of_span(text, font, 0), max_width, wrap) else return "too wide"
   lines.map(line => { "[{line.letters.map(letter => letter.text).join("")}]" }).join("")
 }
 
@@ -60,7 +60,7 @@ test wrapped {
 // Shows a + for each line that's continued, and a - for each other.
 fn continued(text: Str, max_width: Size, wrap: Wrap) -> Text {
   font = test_font()
-  lines = lines_of(letters_of(text, font, 0), max_width, wrap) else return "too wide"
+  lines = lines_of(letters_of_span(text, font, 0), max_width, wrap) else return "too wide"
   lines.map(line => if line.is_continued { "+" } else { "-" }).join("")
 }
 
@@ -78,13 +78,13 @@ test continued {
 
 test "an empty line is as high as its font" {
   font = Font.new("test", 3, descent: 1)
-  lines = try lines_of(letters_of("\n", font, 0), 0, :nowhere)
+  lines = try lines_of(letters_of_span("\n", font, 0), 0, :nowhere)
   expect lines.map(line => line.canvas.rows.size) == [4]
 }
 
 fn needed(text: Str, wrap: Wrap) -> Size {
   font = test_font()
-  width_needed(letters_of(text, font, 0), wrap)
+  width_needed(letters_of_span(text, font, 0), wrap)
 }
 
 test needed {
@@ -118,7 +118,7 @@ type Keys = List<Key> where it.size <= 12
 test "a text fits at just those widths that are as much as it needs" (keys: Keys, wrap: Wrap) {
   font = test_font()
   text = keys.map(key => key.text).join("")
-  letters = letters_of(text, font, 0)
+  letters = letters_of_span(text, font, 0)
   for width in 0..50 {
     expect (lines_of(letters, width, wrap) is not none) == (width >= width_needed(letters, wrap))
   }
