@@ -1,7 +1,7 @@
 // Sets the fields of a board's entries side by side, and the entries one below another.
 part board_spec
 
-import ./banner { Align, Cell, has_look, line_margin, margin_of }
+import ./banner { Align, Cell, has_look, has_no_braille_blank, line_margin, margin_of }
 import ./column { Column, Place }
 import ./letter { Letter }
 import ./line { Line, marks_have_planned_looks, plans_in }
@@ -61,8 +61,10 @@ pub fn paint<Style: Owned + Copy>(
 
   claim shows(result, entries, gap) and result.size == rows_needed(entries, gap)
   claim every row in result {
-    row.size == 0 or any blocks in entries { is_tidy(row, blocks) }
+    row.size == 0 or any blocks in entries { ends_within(row, blocks) }
   }
+
+  claim has_no_braille_blank(result)
 
   var rows = List<List<Cell<Style>>>()
   for done, blocks in entries {
@@ -107,7 +109,8 @@ fn paint_entry<Style: Owned + Copy>(blocks: [Block<Style>]) -> List<List<Cell<St
   proved require are_in_order(blocks)
 
   claim shows_entry(result, blocks, line_count(blocks)) and result.size == entry_height(blocks)
-  claim every row in result { is_tidy(row, blocks) }
+  claim every row in result { ends_within(row, blocks) }
+  claim has_no_braille_blank(result)
 
   var rows = List<List<Cell<Style>>>()
   for number, band in bands_of(blocks) {
@@ -129,7 +132,8 @@ fn paint_band<Style: Owned + Copy>(
   proved require are_in_order(blocks) and band.is_of(blocks, number)
 
   claim shows_band(result, blocks, number) and result.size == band_height(blocks, number)
-  claim every row in result { is_tidy(row, blocks) }
+  claim every row in result { ends_within(row, blocks) }
+  claim has_no_braille_blank(result)
 
   var rows = List<List<Cell<Style>>>()
   for level in -band.ascent..band.descent {
@@ -156,7 +160,8 @@ fn paint_row<Style: Owned + Copy>(
 ) -> List<Cell<Style>> {
   proved require are_in_order(blocks) and band.lists(blocks, number)
 
-  claim shows_row(result, blocks, number, level) and is_tidy(result, blocks)
+  claim shows_row(result, blocks, number, level) and ends_within(result, blocks)
+  claim has_no_braille_blank([result])
 
   var row = List<Cell<Style>>()
   for done, at in band.blocks {

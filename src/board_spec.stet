@@ -154,10 +154,9 @@ pub spec fn are_in_order<Style: Owned>(blocks: [Block<Style>]) -> Bool {
   }
 }
 
-// Says whether a row ends within one of the blocks, and has no blank Braille pattern.
-pub spec fn is_tidy<Style: Owned>(row: [Cell<Style>], blocks: [Block<Style>]) -> Bool {
-  (row.size == 0 or any block in blocks { row.size <= block.place.end() })
-    and every cell in row { cell.char != '\u{2800}' }
+// Says whether a row is empty, or else ends no further right than some block's column does.
+pub spec fn ends_within<Style: Owned>(row: [Cell<Style>], blocks: [Block<Style>]) -> Bool {
+  row.size == 0 or any block in blocks { row.size <= block.place.end() }
 }
 
 spec fn Band.is_of<Style: Owned>(self, blocks: [Block<Style>], number: Int) -> Bool {
