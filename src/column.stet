@@ -3,7 +3,8 @@ part column_spec
 
 import ./banner { Align }
 import ./letter { Letter }
-import ./wrap { Wrap, width_needed }
+import ./measure { holds_every_paragraph, width_needed }
+import ./wrap { Wrap }
 
 // How one of a board's columns sets out its fields. With a `least_width`, a field can change
 // without moving its neighbors. The `indent` is as in a banner, and stops at the column's edge.
@@ -35,7 +36,7 @@ pub fn ranges_of(entries: [EntryLetters], columns: [Column]) -> List<Range> {
       // Widening a column for this entry leaves it wide enough for the earlier ones.
       invariant every other, range in ranges { holds_fields(range.most, entries[..done], other) }
       invariant every other in 0..at {
-        other < ranges.size and wrap.holds_every_paragraph(entry[other], ranges[other].most)
+        other < ranges.size and holds_every_paragraph(entry[other], ranges[other].most)
       }
 
       // A space that slides can change which of the next word's letters merge, so a whole line can

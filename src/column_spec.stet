@@ -25,14 +25,12 @@ spec fn has_too_wide_field(entries: [EntryLetters], at: Size, width: Int, how: W
 
 spec fn has_line_as_wide(entries: [EntryLetters], at: Size, width: Int) -> Bool {
   any entry in entries {
-    at < entry.size and wrap.has_paragraph_as_wide(entry[at], width)
+    at < entry.size and measure.has_paragraph_as_wide(entry[at], width)
   }
 }
 
 spec fn holds_fields(width: Int, entries: [EntryLetters], at: Size) -> Bool {
-  every entry in entries {
-    at >= entry.size or wrap.holds_every_paragraph(entry[at], width)
-  }
+  every entry in entries { at >= entry.size or holds_every_paragraph(entry[at], width) }
 }
 
 // Says whether the columns are in order, share no cell, and are all within the width.

@@ -9,7 +9,7 @@ pub spec fn shown(letters: [Letter]) -> [Letter] {
 pub spec fn shown_on(plans: [Plan]) -> [Letter] { plans.flat_map(plan => shown(plan.letters)) }
 
 // Returns the parts that have to stay on one line, which are words, or with `nowhere`, paragraphs.
-spec fn pieces_of(letters: [Letter], wrap: Wrap) -> [List<Letter>] {
+pub spec fn pieces_of(letters: [Letter], wrap: Wrap) -> [List<Letter>] {
   if letters.is_empty() { return [] }
   end = letters.find_where(letter => separates(letter, wrap)) else return [letters]
   later = pieces_of(letters[end + 1..], wrap)
@@ -34,7 +34,7 @@ pub spec fn is_too_wide(letters: [Letter], max_width: Int, wrap: Wrap) -> Bool {
 }
 
 // Says whether some part of the text that can't be split is too wide even for a line of its own.
-spec fn has_too_wide_part(letters: [Letter], max_width: Int, wrap: Wrap) -> Bool {
+pub spec fn has_too_wide_part(letters: [Letter], max_width: Int, wrap: Wrap) -> Bool {
   any start in 0..letters.size {
     any end in start + 1..=letters.size { is_too_wide_at(letters, start, end, max_width, wrap) }
   }
@@ -62,38 +62,6 @@ spec fn is_too_wide_at(
           or start == 0
           or letters[start - 1].kind is :line_break)
     }
-}
-
-// Says whether each paragraph fits in the width with no wrapping.
-pub spec fn holds_every_paragraph(letters: [Letter], width: Int) -> Bool {
-  every paragraph in pieces_of(letters, :nowhere) { holds(paragraph, width) }
-}
-
-pub spec fn has_paragraph_as_wide(letters: [Letter], width: Int) -> Bool {
-  any paragraph in pieces_of(letters, :nowhere) { width_of(paragraph) >= width }
-}
-
-// No width can hold a line that's wider than the largest Size.
-spec fn holds(letters: [Letter], width: Int) -> Bool {
-  width_of(letters) <= width or width_of(letters) > Size.largest()
-}
-
-proof fn pieces_are_paragraphs(letters: [Letter]) {
-  decreases letters.size
-
-  spec pieces = pieces_of(letters, :nowhere)
-  spec paragraphs = letters.split_where(letter => letter.kind is :line_break)
-  claim every piece in pieces {
-    any paragraph in paragraphs { identical(piece, paragraph) }
-  }
-
-  claim every paragraph in paragraphs {
-    paragraph.size == 0 or any piece in pieces { identical(piece, paragraph) }
-  }
-
-  if letters.find_where(letter => letter.kind is :line_break) is some(end) {
-    pieces_are_paragraphs(letters[end + 1..])
-  }
 }
 
 proof fn pieces_stay_whole(letters: [Letter], max_width: Int, wrap: Wrap) {
@@ -219,7 +187,7 @@ proof fn only_too_wide_paragraph_is_refused(
   }
 }
 
-proof fn too_wide_within(letters: [Letter], from: Int, to: Int, max_width: Int, wrap: Wrap) {
+pub proof fn too_wide_within(letters: [Letter], from: Int, to: Int, max_width: Int, wrap: Wrap) {
   require 0 <= from <= to <= letters.size
   require wrap is not :between_words
     or from == 0
