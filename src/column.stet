@@ -3,7 +3,7 @@ part column_spec
 
 import ./banner { Align }
 import ./letter { Letter }
-import ./measure { holds_every_paragraph, width_needed }
+import ./measure { Range, holds_every_paragraph }
 import ./wrap { Wrap }
 
 // How one of a board's columns sets out its fields. With a `least_width`, a field can change
@@ -23,10 +23,7 @@ pub type BoardLetters = List<EntryLetters>
 pub type EntryLetters = List<FieldLetters>
 pub type FieldLetters = List<Letter>
 
-// A column starts `most` cells wide, and may narrow to `least`.
-pub data Range { least: Size, most: Size } where least <= most
-
-// Returns each column's range.
+// Returns each column's range, which covers its least width and each of its fields.
 pub fn ranges_of(entries: [EntryLetters], columns: [Column]) -> List<Range> {
   claim are_ranges_of(result, entries, columns)
 
@@ -39,13 +36,10 @@ pub fn ranges_of(entries: [EntryLetters], columns: [Column]) -> List<Range> {
         other < ranges.size and holds_every_paragraph(entry[other], ranges[other].most)
       }
 
-      // A space that slides can change which of the next word's letters merge, so a whole line can
-      // be narrower than that word alone. The field then fits without wrapping.
-      unwrapped = width_needed(letters, :nowhere)
-      needed = min(width_needed(letters, columns[at].wrap), unwrapped)
+      field = measure.range_of(letters, columns[at].wrap)
       ranges[at] = Range {
-        least: max(ranges[at].least, needed),
-        most: max(ranges[at].most, unwrapped),
+        least: max(ranges[at].least, field.least),
+        most: max(ranges[at].most, field.most),
       }
     }
   }
@@ -137,5 +131,3 @@ fn total_under(ranges: [Range], cap: Int) -> i128 {
 
   ranges.sum(range => i128(range.width_under(cap)))
 }
-
-fn Range.width_under(self, cap: Int) -> Size { max(@least, min(cap, @most)) }

@@ -3,7 +3,7 @@ import ./wrap { lines_of, test_font }
 
 fn needed(text: Str, wrap: Wrap) -> Size {
   font = test_font()
-  width_needed(letters_of_span(text, font, 0), wrap)
+  range_of(letters_of_span(text, font, 0), wrap).least
 }
 
 test needed {
@@ -34,11 +34,16 @@ table Key    | text: Str {
 
 type Keys = List<Key> where it.size <= 12
 
-test "a text fits at just those widths that are as much as it needs" (keys: Keys, wrap: Wrap) {
+// This is true of every font whose spaces don't slide. tests/slant.tests has one of which it isn't.
+test "in this font, a text fits at just those widths that are as much as it needs" (
+  keys: Keys,
+  wrap: Wrap,
+) {
   font = test_font()
   text = keys.map(key => key.text).join("")
   letters = letters_of_span(text, font, 0)
+  least = range_of(letters, wrap).least
   for width in 0..50 {
-    expect (lines_of(letters, width, wrap) is not none) == (width >= width_needed(letters, wrap))
+    expect (lines_of(letters, width, wrap) is not none) == (width >= least)
   }
 }

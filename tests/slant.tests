@@ -120,3 +120,18 @@ test "a column holds a line that's narrower than one of its words would be alone
   board = render_board([[[Span { text, style: only_style }]]], [Column {}], [font], layout)
   expect board.banner == line and board.columns[0].width == line.width()
 }
+
+test "a column stops narrowing at a word's own width, even if a banner could wrap in less" {
+  font = tighter_after_a_space()
+  word = "abc".repeat(10)
+  alone = banner_of(word, font).width()
+  text = "x {word} {"x".repeat(20)}"
+  expect banner_of(text, font, alone - 1).rows.size == 2 * font.height()
+
+  entry: Entry<()> = [[Span { text, style: () }]]
+  expect render_board([entry], [Column {}], [font], BoardLayout {
+    width: alone - 1,
+  }) fails :too_wide
+
+  expect render_board([entry], [Column {}], [font], BoardLayout { width: alone }) succeeds
+}
