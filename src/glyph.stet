@@ -77,18 +77,17 @@ pub fn Glyph.from_rows(rows: [List<Ink>], is_space: Bool = false) -> Glyph? {
   }
 
   has_strokes = rows.any(row => row.any(ink => ink is :stroke(_)))
-  has_empty_row = strips.any(strip => strip.ink.is_empty())
-  Glyph { strips, width, spacing: spacing_of(is_space, has_strokes, has_empty_row) }
+  Glyph { strips, width, spacing: spacing_of(strips, has_strokes, is_space) }
 }
 
-table spacing_of(is_space: Bool, has_strokes: Bool, has_empty_row: Bool) -> Spacing {
-  false | true  | _     => :ordinary
+fn spacing_of(strips: [Strip], has_strokes: Bool, is_space: Bool) -> Spacing {
   // A blank letter is a gap, which would close if its neighbors could reach over it.
-  false | false | _     => :apart
-  // A protected blank in every row keeps the neighbors from meeting.
-  true  | false | false => :sliding_space
-  // They could meet across any other space, or merge its strokes away.
-  true  | _     | _     => :apart
+  if not is_space {
+    return if has_strokes { :ordinary } else { :apart }
+  }
+
+  // A space's neighbors could merge its strokes away, or meet in a row that has no protected blank.
+  if has_strokes or strips.any(strip => strip.ink.is_empty()) { :apart } else { :sliding_space }
 }
 
 fn trimmed(row: [Ink]) -> Strip {

@@ -155,12 +155,9 @@ fn first_column_after(previous: Letter, previous_column: Size, next: Letter) -> 
   max(previous_column, previous_end - next.glyph.width) + 1
 }
 
-// Says whether a letter shares no column with a neighbor in this font.
+// Says whether a letter shares no column with a neighbor in this font. A space's protected blanks
+// guard only its own font's rows, so a higher or deeper neighbor could reach past them.
 fn keeps_out(letter: Letter, font: Font) -> Bool {
-  match letter.glyph.spacing {
-    :ordinary => false
-    // Its protected blanks guard only its own font's rows, so any others could reach past them.
-    :sliding_space => font.ascent > letter.font.ascent or font.descent > letter.font.descent
-    :apart => true
-  }
+  is_outgrown = font.ascent > letter.font.ascent or font.descent > letter.font.descent
+  letter.glyph.spacing is :apart or (is_outgrown and letter.glyph.spacing is :sliding_space)
 }
