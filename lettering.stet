@@ -12,12 +12,11 @@ import ./src/banner
 import ./src/board { Block }
 import ./src/column { BoardLetters, EntryLetters, FieldLetters }
 import ./src/font
-import ./src/letter {
-  Letter, letters_of_span, lists_missing, missing_among, split_into_letters, without_invisible,
-}
+import ./src/letter { Letter, letters_of_span, lists_missing, missing_among, split_into_letters }
 import ./src/line { Line, plans_in }
 import ./src/plan { Plan, are_all_seen, columns_of }
 import ./src/rules
+import ./src/unseen { without_invisible }
 import ./src/wrap
 
 pub type Font = font.Font

@@ -5,6 +5,7 @@ import unicode
 import unicode/forms
 import ./glyph { Glyph, Ink }
 import ./rules { Rule, Stroke, braille_blank }
+import ./unseen { without_selector }
 
 // The rows from a font's top down to the one that its letters stand on, including that one.
 pub type Ascent = Size where it >= 1
@@ -189,8 +190,8 @@ pub fn glyph_for(font: Font, letter: Str) -> read Glyph? {
   // A letter's own drawing always comes first, and no other ending is ever left out.
   claim if look_up(font, letter) is some(own) { identical(result, some(own)) }
   claim if look_up(font, letter) is none {
-    if letter.ends_with("\u{fe0e}") or letter.ends_with("\u{fe0f}") {
-      identical(result, look_up(font, letter[..letter.size - 3]))
+    if before_selector(letter) is some(bare) {
+      identical(result, look_up(font, bare))
     } else {
       result is none
     }
@@ -199,8 +200,7 @@ pub fn glyph_for(font: Font, letter: Str) -> read Glyph? {
   claim if is_white_space(letter) { result is not none }
 
   if look_up(font, letter) is some(glyph) { return glyph }
-  bare = try (letter.strip_suffix("\u{fe0e}") else letter.strip_suffix("\u{fe0f}"))
-  look_up(font, bare)
+  look_up(font, try without_selector(letter))
 }
 
 // Finds a letter in any of its spellings. Any white space that the font lacks, such as a tab, is

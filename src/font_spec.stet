@@ -1,4 +1,4 @@
-// What the rows given to `Font.add` mean. None of this is compiled.
+// What the rows given to `Font.add` mean, and how letters are found. None of this is compiled.
 part of font
 
 // Says whether a glyph has all the ink that these rows describe and no other, each piece in its
@@ -67,6 +67,13 @@ proof fn is_written_if_drawn(glyph: Glyph, inks: [List<Ink>], rows: [Str], prote
   }
 
   claim is_written_as(glyph, rows, protected_blank)
+}
+
+// Returns what comes before a letter's last character, if that's a selector for text or for emoji.
+// It names the two itself, so that a slip in src/unseen.stet can't change the claim as well.
+spec fn before_selector(letter: Str) -> Str? {
+  selector = try ["\u{fe0e}", "\u{fe0f}"].first_where(ending => letter.ends_with(ending))
+  letter[..letter.size - selector.size]
 }
 
 // Says whether a text is in normal form C.

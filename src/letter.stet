@@ -3,11 +3,13 @@ import unicode
 import ./font { Font, glyph_for, is_white_space, substitute_in }
 import ./glyph { Glyph, Ink }
 import ./rules { Stroke }
+import ./unseen { without_invisible }
 
 // A line may wrap at a `space`. A `missing` letter has its font's substitute as its glyph.
 pub type Kind = ordinary | missing | space | line_break
 
-// One letter of the text. `span` is the position of the span that it came from.
+// One letter of the text. `span` is the position of the span that it came from. `text` is a copy,
+// since it's cut from the span's text without its invisible characters, which isn't kept.
 pub data Letter { text: Text, kind: Kind, glyph: read Glyph, font: read Font, span: Size }
 
 // A letter that was drawn with a substitute, and the name of the font that lacks it. The letter is
@@ -22,18 +24,6 @@ pub fn letters_of_span(text: Str, font: Font, span: Size) -> List<Letter> {
   // The invisible characters go first, since one could otherwise cut a letter in two.
   visible = without_invisible(text)
   split_into_letters(visible).map(grapheme => Letter.new(grapheme, font, span))
-}
-
-// Drops zero-width spaces, the two direction marks, word joiners and byte order marks.
-pub fn without_invisible(text: Str) -> Text {
-  var visible = ""
-  for char in text.chars {
-    if char is not '\u{200b}' | '\u{200e}' | '\u{200f}' | '\u{2060}' | '\u{feff}' {
-      visible.push_char(char)
-    }
-  }
-
-  visible
 }
 
 // Returns the text's letters as a person sees them, so an accent or a joined emoji isn't split.
