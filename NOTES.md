@@ -29,22 +29,23 @@ None.
 
 ## Other rules that a user would notice
 - Fonts and layouts are the caller's own, and trusted, so nothing limits the memory that they take.
-  Margins, gaps and least widths are made of cells, and a letter's short rows are padded to its
-  longest. README.md has to warn of that.
+  README.md has to warn of huge margins, gaps and least widths, and of FIGlet files.
 
 ### Letters
 - A letter is what a person sees as one character, and doesn't continue into the next span. All the
   spellings that Unicode counts as one match, such as K and the Kelvin sign. Case matters.
-- A missing letter doesn't make the next font be tried. It's reported once for each font's name,
-  even in a board, in Unicode's composed form (NFC) and with any variation selector.
+- A missing letter is reported once for each font's name, even in a board. It's given in Unicode's
+  composed form (NFC), with any variation selector.
 - Only one variation selector is left out of a letter, so one with two is missing from a font that
   has it with none.
-- A font's space is one column wide until you draw another.
-- Only a space and U+2800 are plain blanks. Those at a letter's sides are dropped, unless the letter
-  has nothing else. U+2800 isn't a `Stroke`, so a `:pair` rule can't have it, but in the text that's
-  rendered it's an ordinary letter.
+- A font's space is one column wide until you draw another. A letter's short rows are padded to its
+  longest.
+- The plain blanks at a letter's sides are dropped, unless the letter has nothing else.
+- U+2800 isn't a `Stroke`, so a `:pair` rule can't have it, and no cell shows it.
 
 ### Sliding and merging
+- Each letter starts and ends to the right of the one before it, and never slides through another's
+  stroke or protected blank.
 - A cell that has merged takes no third stroke.
 - Where a merge would leave nothing to be seen of some letter, the later letter stays one column
   further right. A stroke that two letters have alike counts for neither, so a narrow letter may
