@@ -32,6 +32,8 @@ pub fn ranges_of(entries: [EntryLetters], columns: [Column]) -> List<Range> {
     for at, letters in entry {
       // Widening a column for this entry leaves it wide enough for the earlier ones.
       invariant every other, range in ranges { holds_fields(range.most, entries[..done], other) }
+
+      // This entry's fields so far fit in their columns too.
       invariant every other in 0..at {
         other < ranges.size and holds_every_paragraph(entry[other], ranges[other].most)
       }
